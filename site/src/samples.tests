@@ -1,0 +1,18 @@
+// Short ways for tests to write words and patterns.
+import ./pattern { Pattern }
+import ./words { Pair, Word, letters_in }
+
+pub fn word(text: Str) -> Word { Word.of(letters_in(text)) else panic("not a word") }
+
+pub fn pair(across: Str, down: Str) -> Pair { Pair { across: word(across), down: word(down) } }
+
+// The pattern's rows, with # for a solid square.
+pub fn sketch(pattern: Pattern) -> List<Text> {
+  List.filled_by(pattern.length(:down), row => {
+    List
+      .filled_by(pattern.length(:across), column => {
+        if pattern.is_solid(column, row) { "#" } else { "." }
+      })
+      .join("")
+  })
+}
