@@ -1,0 +1,58 @@
+import ./samples { sketch }
+import ./words { spell }
+
+// A slow search on plain text, which shares no code with the game's.
+fn pairs_that_weave(rows: [Text]) -> List<(Text, Text)> {
+  spellings = vocabulary.listed.map(word => spell(word))
+  downs = spellings.filter(word => word.size == rows.size)
+  var found = List<(Text, Text)>()
+  for across in spellings.filter(word => word.size == rows[0].size) {
+    for down in downs {
+      if weaves(across, down, rows) { found.push((across, down)) }
+    }
+  }
+
+  found
+}
+
+fn weaves(across: Str, down: Str, rows: [Text]) -> Bool {
+  for y, row in rows {
+    for x in 0..row.size {
+      if (row[x] == '#') != (across[x] == down[y]) { return false }
+    }
+  }
+
+  true
+}
+
+test "every swatch is a different puzzle, with few answers and a letter that narrows them" {
+  set_time_limit(120s)
+  level = each(Level.ribbon, Level.scarf, Level.shawl, Level.kilt)
+  var patterns = Set<List<Text>>()
+  for number in 1..=swatches_per_level {
+    puzzle = Swatch { level, number }.puzzle()
+    rows = sketch(puzzle.pattern)
+    patterns.add(rows)
+    expect (rows[0].size, rows.size) == (level.across, level.down)
+
+    answers = pairs_that_weave(rows)
+    expect puzzle.answers.map(pair => (spell(pair.across), spell(pair.down))) == answers
+    stripe = puzzle.clue.stripe
+    left = answers.count(((across, down)) => {
+      word = if stripe.side == :across { across } else { down }
+      word[stripe.position] == puzzle.clue.letter.name[0]
+    })
+
+    expect 1 <= left < answers.size <= 6
+  }
+
+  expect patterns.size == swatches_per_level
+}
+
+// Links and saved progress name a swatch by its number. A change to the vocabulary or to the search
+// would deal the swatches afresh, and this test is here to say so.
+test "a number always gives the same swatch" {
+  firsts =
+    Level.all.map(level => Swatch { level, number: 1 }.puzzle().answers_with_clue()[0].title())
+  expect firsts == ["BRIDE × BEER", "SCROLL × QUILL", "PILGRIM × TAILOR", "SQUIRREL × CRUMBLE"]
+}
