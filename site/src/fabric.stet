@@ -42,6 +42,13 @@ pub fn tartan(pair: Pair, width: Size, height: Size) -> Fabric {
   Fabric { warp: threads(pair.across, width), weft: threads(pair.down, height) }
 }
 
+// How many pixels wide to draw each thread. Long words get a finer yarn, so that their repeat
+// shows.
+pub fn gauge_for(pair: Pair, pixels: Size) -> Int {
+  repeat = 2 * max(half_sett(pair.across).size, half_sett(pair.down).size)
+  (pixels / (2 * repeat)).clamp(2, 4)
+}
+
 fn threads(word: Word, count: Size) -> List<Color> { mirror_and_repeat(half_sett(word), count) }
 
 // A sett is one repeat of a tartan. It turns back on itself in the middle of its first and last

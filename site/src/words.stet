@@ -1,4 +1,5 @@
 // Words, and the pairs of them that make a cloth.
+import text_search
 import ./letters { Letter }
 
 pub const longest_word = 12
@@ -23,10 +24,10 @@ pub fn Pair.word(self, side: Side) -> [Letter] {
 
 pub fn Pair.title(self) -> Text { "{capitals(@across)} × {capitals(@down)}" }
 
-// The letters from A to Z in `text`, in either case. Anything else is left out.
+// The letters from A to Z in `text`, whatever their case or accents. Anything else is left out.
 pub fn letters_in(text: Str) -> List<Letter> {
   var found = List<Letter>()
-  for char in text.lower_ascii().chars {
+  for char in text_search.fold(text).chars {
     if Letter.from_name("{char}") is some(letter) { found.push(letter) }
   }
 
@@ -42,6 +43,7 @@ pub fn spell(word: [Letter]) -> Text { word.map(letter => letter.name).join("") 
 pub fn capitals(word: [Letter]) -> Text { spell(word).upper_ascii() }
 
 expect letters_in("O'Neil 3") == [:o, :n, :e, :i, :l]
+expect letters_in("Zoë") == [:z, :o, :e]
 expect read_pair("Wool", "loom")?.title() == "WOOL × LOOM"
 expect read_pair("wool", "42") is none
 expect read_pair("abcdefghijkl", "a") is not none

@@ -1,0 +1,38 @@
+import test_tabs { BrowserTab, css, open_tab, wait }
+import ./pixels { dyes_at }
+
+with test_tabs
+
+// `x` and `y` count threads from the middle of the cloth.
+fn cloth_at(tab: BrowserTab, x: Int, y: Int) -> Text {
+  dyes_at(tab, css(".hanging"), 380 + 4 * x, 538 + 4 * y, 4)
+}
+
+test "the cloth is mirrored and repeats, and is solid only where the letters match" {
+  tab = open_tab("/")
+  tab.type("Word across", "Aeo")
+  tab.type("Word down", "oa")
+  tab.click("Weave")
+  wait(2s)
+
+  // These stripes are 16 threads wide. They go A E O E A across, and O A O down.
+  xs = [-66, -50, -34, -18, -2, 14, 30, 46, 62]
+  for y in [-32, 0, 32] {
+    expect xs.map(x => cloth_at(tab, x, y)).join(" ") == "ao eo o eo ao eo o eo ao"
+  }
+
+  for y in [-16, 16] {
+    expect xs.map(x => cloth_at(tab, x, y)).join(" ") == "a ae ao ae a ae ao ae a"
+  }
+
+  expect tab.texts(css(".used b")) == ["A", "E", "O"]
+}
+
+test "a word with no letters or too many is refused, and the last cloth stays" {
+  tab = open_tab("/")
+  tab.type("Word down", each("", "123", "abcdefghijklm"))
+  tab.press("enter")
+  expect tab.is_disabled("Weave")
+  expect tab.is_visible("Each word needs from 1 to 12 letters, A to Z.")
+  expect tab.name_of(css(".hanging")) == "The tartan of SPELLING × TARTAN"
+}
