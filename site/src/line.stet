@@ -1,0 +1,54 @@
+// One of the two words, while the player is working on it.
+import ./letters { Letter }
+import ./words { Word }
+
+// `letters` are on the loom, and `search` filters the vocabulary. They differ only while a word
+// is picked from the list, which lets the player go on browsing the rest of it.
+pub type Line { pub readonly letters: List<Letter?>, pub readonly search: List<Letter?> }
+  claim @letters.size == @search.size
+
+pub fn Line.new(length: Size) -> Line {
+  blanks: List<Letter?> = List.filled(length, none)
+  Line { letters: blanks, search: blanks }
+}
+
+pub fn Line.write(edit self, position: Size, letter: Letter?) {
+  @letters[position] = letter
+  @search = @letters
+}
+
+// Picking the same word again puts it back.
+pub fn Line.pick(edit self, word: Word) {
+  require word.size == @letters.size
+
+  if @word() == word { @put_back() } else { @letters = word.map(letter => some(letter)) }
+}
+
+pub fn Line.put_back(edit self) { @letters = @search }
+
+// This is none until every letter is filled in.
+pub fn Line.word(self) -> Word? {
+  if @letters.has(none) { return none }
+  Word.of(@letters.filter_map(letter => letter))
+}
+
+pub fn Line.candidates(self, listed: [Word]) -> List<Word> {
+  // The search never hides a word that fits it, or shows one that doesn't.
+  claim every word: Word {
+    result.has(word)
+      == (listed.has(word)
+        and word.size == @search.size
+        and every i in 0..word.size { @search[i] is none or @search[i] == word[i] })
+  }
+
+  listed.filter(word => fits(word, @search))
+}
+
+fn fits(word: Word, search: [Letter?]) -> Bool {
+  if word.size != search.size { return false }
+  for i, wanted in search {
+    if wanted is not none and wanted != word[i] { return false }
+  }
+
+  true
+}

@@ -1,0 +1,53 @@
+import ./pattern { Pattern }
+import ./puzzle { clues_for }
+import ./samples { pair, word }
+import ./words { spell }
+
+fn few_words() -> List<Word> {
+  ["spool", "stool", "sheep", "loom", "peel"].map(text => word(text))
+}
+
+// The pattern is SPOOL × LOOM's, and the revealed letter is the P.
+pub fn sample_round() -> Round {
+  source = pair("spool", "loom")
+  Round(Puzzle.of(Pattern.of(source), clues_for(source), few_words()) else panic("no puzzle"))
+}
+
+pub fn on_loom(round: Round) -> Text {
+  Side.all
+    .map(side => round.line(side).letters.map(letter => letter?.name else "_").join(""))
+    .join(" ")
+}
+
+fn offered(round: Round, side: Side) -> List<Text> {
+  round.line(side).candidates(few_words()).map(found => spell(found))
+}
+
+test "the revealed letter is filled in, and can be erased and brought back" {
+  var round = sample_round()
+  expect on_loom(round) == "_p___ ____" and offered(round, :across) == ["spool"]
+  round.write(Stripe { side: :across, position: 1 }, none)
+  expect offered(round, :across) == ["spool", "stool", "sheep"]
+  round.pick(:across, word("sheep"))
+  round.pick(:down, word("peel"))
+  expect round.attempt() == pair("sheep", "peel")
+  round.clear(:across)
+  expect on_loom(round) == "_p___ peel" and round.attempt() is none
+}
+
+test "picking a word leaves the list alone, and picking it again puts it back" {
+  var round = sample_round()
+  round.pick(:down, word("loom"))
+  expect on_loom(round) == "_p___ loom" and offered(round, :down) == ["loom", "peel"]
+  round.pick(:down, word("loom"))
+  expect on_loom(round) == "_p___ ____"
+}
+
+test "each square is compared with the pattern once it has both its letters" {
+  var round = sample_round()
+  expect Square.all.map(kind => round.count([kind])) == [15, 5, 0, 0, 0]
+  round.pick(:across, word("spool"))
+  round.pick(:down, word("lops"))
+  expect Square.all.map(kind => round.count([kind])) == [13, 0, 3, 2, 2]
+  expect (round.square(4, 0), round.square(3, 2), round.square(0, 3)) == (:matched, :missed, :stray)
+}
