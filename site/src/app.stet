@@ -1,8 +1,35 @@
+import widgets/tabs
 import ./free_loom { FreeLoom }
+import ./puzzle_room { PuzzleRoom }
+
+table Room  | title: Str {
+  puzzle    | "Puzzle"
+  free_loom | "Free loom"
+}
+
+var room = Room.puzzle
 
 view Page() {
   <div class="page">
-    <header class="masthead"><h1>"Weave a Spelling Tartan"</h1></header>
-    <main><FreeLoom/></main>
+    <header class="masthead">
+      <h1>"Weave a Spelling Tartan"</h1>
+      <tabs.Tabs
+        id="rooms"
+        aria-label="Rooms"
+        items={Room.all}
+        selected={@room}
+        on.select={@room = value}
+      >
+        view label(tab) { {tab.title} }
+      </tabs.Tabs>
+    </header>
+    <main>
+      <tabs.Panel id="rooms">
+        match @room {
+          :puzzle => <PuzzleRoom/>
+          :free_loom => <FreeLoom/>
+        }
+      </tabs.Panel>
+    </main>
   </div>
 }

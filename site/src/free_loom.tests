@@ -1,4 +1,5 @@
-import test_tabs { BrowserTab, css, open_tab, wait }
+import test_tabs { BrowserTab, css, wait }
+import ./playing { open_game }
 import ./pixels { dyes_at }
 
 with test_tabs
@@ -9,7 +10,9 @@ fn cloth_at(tab: BrowserTab, x: Int, y: Int) -> Text {
 }
 
 test "the cloth is mirrored and repeats, and is solid only where the letters match" {
-  tab = open_tab("/")
+  set_time_limit(120s)
+  tab = open_game()
+  tab.click("Free loom")
   tab.type("Word across", "Aeo")
   tab.type("Word down", "oa")
   tab.click("Weave")
@@ -29,7 +32,8 @@ test "the cloth is mirrored and repeats, and is solid only where the letters mat
 }
 
 test "a word with no letters or too many is refused, and the last cloth stays" {
-  tab = open_tab("/")
+  tab = open_game()
+  tab.click("Free loom")
   tab.type("Word down", each("", "123", "abcdefghijklm"))
   tab.press("enter")
   expect tab.is_disabled("Weave")

@@ -6,6 +6,9 @@ pub fn rgb(red: u8, green: u8, blue: u8) -> Color { Color { red, green, blue } }
 
 pub fn Color.css(self) -> Text { "rgb({@red} {@green} {@blue})" }
 
+// Whether black is easier to read on this color than white is.
+pub fn Color.is_pale(self) -> Bool { 3 * Int(@red) + 6 * Int(@green) + Int(@blue) > 1300 }
+
 // Vowels are broad, dark grounds and rare letters are bright pinstripes, as in a real tartan, so
 // that almost any word makes a handsome cloth. `threads` is the width of the letter's stripe.
 pub table Letter | dye_name: Str | dye: Color         | threads: Size {

@@ -31,6 +31,21 @@ pub fn Pattern.length(self, side: Side) -> Size {
 
 pub fn Pattern.is_solid(self, column: Int, row: Int) -> Bool { @squares[row][column] }
 
+// The pattern in words, for a screen reader.
+pub fn Pattern.description(self) -> Text {
+  var sentences = List<Text>()
+  for row, squares in @squares {
+    var solids = List<Text>()
+    for column, is_solid in squares {
+      if is_solid { solids.push("column {column + 1}") }
+    }
+
+    sentences.push("Row {row + 1}: {if solids.is_empty() { "none" } else { solids.join(", ") }}.")
+  }
+
+  sentences.join(" ")
+}
+
 pub spec fn reproduces(across: [Letter], down: [Letter], pattern: Pattern) -> Bool {
   across.size == pattern.length(:across)
     and down.size == pattern.length(:down)

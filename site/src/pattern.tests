@@ -2,6 +2,7 @@ import ./samples { pair, sketch, word }
 
 expect sketch(Pattern.of(pair("spool", "loom"))) == ["....#", "..##.", "..##.", "....."]
 expect sketch(Pattern.of(pair("a", "b"))) == ["."]
+expect Pattern.of(pair("eye", "we")).description() == "Row 1: none. Row 2: column 1, column 3."
 
 fn few_words() -> List<Word> {
   ["spool", "stool", "sheep", "loom", "loop", "peel", "wool"].map(text => word(text))

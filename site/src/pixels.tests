@@ -12,16 +12,19 @@ fn nearest_letter(pixel: TestColor) -> Text {
   nearest?.name else panic("no letters")
 }
 
-// The letters whose dyes show in four threads side by side, in alphabetical order. That's one for
-// a solid square, and two for a speckled one. The numbers are in the canvas's own pixels.
-pub fn dyes_at(tab: BrowserTab, canvas: Str, x: Int, y: Int, gauge: Int) -> Text {
+// `x` and `y` are in the canvas's own pixels, whatever size it's shown at.
+pub fn pixel_at(tab: BrowserTab, canvas: Str, x: Int, y: Int) -> TestColor {
   own_width = (tab.attribute(canvas, "width") else "").to_float() else panic("no width")
   scale = tab.bounding_box(canvas).width / own_width
+  tab.color_at(canvas, F64(x) * scale, F64(y) * scale)
+}
+
+// The letters whose dyes show in four threads side by side, in alphabetical order. That's one for a
+// solid square, and two for a speckled one.
+pub fn dyes_at(tab: BrowserTab, canvas: Str, x: Int, y: Int, gauge: Int) -> Text {
   var seen = List<Text>()
   for thread in 0..4 {
-    letter = nearest_letter(
-      tab.color_at(canvas, F64(x + thread * gauge + gauge / 2) * scale, F64(y + gauge / 2) * scale)
-    )
+    letter = nearest_letter(pixel_at(tab, canvas, x + thread * gauge + gauge / 2, y + gauge / 2))
     if not seen.has(letter) { seen.push(letter) }
   }
 

@@ -1,0 +1,93 @@
+// The swatch, with a box for a letter at the end of each stripe.
+import browser
+import ./game
+import ./letters { Letter, rgb }
+import ./paint { pen_of }
+import ./puzzle { Stripe }
+import ./swatch_picture { canvas_size, paint_swatch }
+import ./words { Side, letters_in }
+
+pub view Board() {
+  task repaint {
+    restart on game.round
+
+    await next_draw()
+    canvas = document.element("canvas#swatch")
+    paint_swatch(pen_of(canvas), game.round)
+  }
+
+  <div class="board">
+    for side in Side.all {
+      <div class="boxes side-{side.name}" role="group" aria-label="The word {side.name}">
+        for stripe in game.round.stripes(side) key stripe.position { <LetterBox stripe={stripe}/> }
+      </div>
+    }
+    <canvas
+      id="swatch"
+      width={canvas_size(game.round, :across)}
+      height={canvas_size(game.round, :down)}
+      role="img"
+      aria-label="The swatch’s solid squares. {game.round.puzzle.pattern.description()}"
+    ></canvas>
+  </div>
+}
+
+view LetterBox(stripe: Stripe) {
+  live letter = game.round.letter(stripe)
+  live dye = @letter?.dye else rgb(0, 0, 0)
+
+  <span class="box" class.revealed={@letter is not none and @letter == game.round.revealed(stripe)}>
+    <input
+      id="box-{stripe.side.name}-{stripe.position}"
+      aria-label={stripe.title()}
+      autocomplete="off"
+      autocapitalize="characters"
+      spellcheck="false"
+      class.dyed={@letter is not none}
+      class.pale={@dye.is_pale()}
+      style.--dye="rgb({@dye.red} {@dye.green} {@dye.blue})"
+      value={@letter?.capital() else ""}
+      on.input={type_in(stripe, value)}
+      on.keydown={press(stripe, event)}
+    />
+  </span>
+}
+
+// Each new letter goes in a box of its own, so a whole word can be typed or pasted.
+fn type_in(stripe: Stripe, text: Str) {
+  if text.is_empty() { game.write(stripe, none) }
+  boxes = game.round.stripes(stripe.side)
+  for i, letter in new_letters(text, game.round.letter(stripe)) {
+    box = boxes.get(stripe.position + i) else return
+    game.write(box, letter)
+    move_focus(box, 1)
+  }
+}
+
+// A key that's typed into a full box lands on one side or the other of the letter that was there.
+fn new_letters(text: Str, was_there: Letter?) -> List<Letter> {
+  before = was_there?.capital() else ""
+  letters_in(text.strip_prefix(before) else text.strip_suffix(before) else text)
+}
+
+fn press(stripe: Stripe, event: KeyEvent) {
+  if event.alt or event.ctrl or event.meta { return }
+  match event.key {
+    "ArrowLeft" | "ArrowUp" => move_focus(stripe, -1)
+    "ArrowRight" | "ArrowDown" => move_focus(stripe, 1)
+    "Backspace" if game.round.letter(stripe) is none and stripe.position > 0 => {
+      game.write(Stripe { ..stripe, position: stripe.position - 1 }, none)
+      move_focus(stripe, -1)
+    }
+    "Backspace" | "Delete" => game.write(stripe, none)
+    else => return
+  }
+
+  event.prevent_default()
+}
+
+fn move_focus(from: Stripe, steps: Int) {
+  if game.round.stripes(from.side).get(from.position + steps) is some(to) {
+    Window.focus("box-{to.side.name}-{to.position}")
+  }
+}

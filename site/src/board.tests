@@ -1,0 +1,70 @@
+import test_tabs { BrowserTab, TestColor, css }
+import ./pixels { dyes_at, pixel_at }
+import ./playing { boxes, open_game, type_word }
+
+with test_tabs
+
+// Reads each square of the first swatch, given its top left corner in the canvas.
+fn squares(read: fn(Int, Int) -> Text) -> List<Text> {
+  var rows = List<Text>()
+  for row in 0..4 {
+    var found = List<Text>()
+    for column in 0..5 { found.push(read(30 + 120 * column, 30 + 120 * row)) }
+    rows.push(found.join(" "))
+  }
+
+  rows
+}
+
+fn squares_where(tab: BrowserTab, x: Int, y: Int, holds: fn(TestColor) -> Bool) -> List<Text> {
+  squares((left, top) => if holds(pixel_at(tab, css("#swatch"), left + x, top + y)) {
+    "#"
+  } else {
+    "."
+  })
+}
+
+const pattern: List<Text> = ["# . . . .", ". . . . #", ". . . . #", ". # . . ."]
+
+test "at first the swatch shows only its solid squares and one letter" {
+  tab = open_game()
+  expect (boxes(tab, "Across"), boxes(tab, "Down")) == ("_____", "___R")
+
+  // A warp thread is on top at this point, and those are pale except in a solid square.
+  expect squares_where(tab, 51, 51, pixel => pixel.g < 128) == pattern
+  expect tab.name_of(css("#swatch"))
+    == "The swatch’s solid squares. Row 1: column 1. Row 2: column 5. Row 3: column 5. Row 4: column 2."
+}
+
+test "typed letters dye the stripes, and squares that differ from the pattern are crossed" {
+  set_time_limit(120s)
+  tab = open_game()
+  type_word(tab, "Across", "bride")
+  type_word(tab, "Down", "bead")
+  expect squares((left, top) => dyes_at(tab, css("#swatch"), left + 48, top + 24, 6))
+    == ["b br bi bd be", "be er ei de e", "ab ar ai ad ae", "bd dr di d de"]
+  expect squares_where(tab, 60, 60, pixel => (pixel.r, pixel.g, pixel.b) == (200, 16, 32))
+    == [". . . . .", ". . . . .", ". . . . #", ". # . # ."]
+
+  // The stitches still show the pattern.
+  expect squares_where(tab, 50, 10, pixel => pixel.r > 250) == pattern
+}
+
+test "letters can be typed over and erased, and other keys change nothing" {
+  tab = open_game()
+  type_word(tab, "Across", "sh3e ep")
+  expect boxes(tab, "Across") == "SHEEP"
+  type_word(tab, "Across", "sw7e")
+  expect boxes(tab, "Across") == "SWEEP" and tab.is_focused("Across letter 4")
+  tab.press("backspace")
+  tab.press("backspace")
+  expect boxes(tab, "Across") == "SW__P" and tab.is_focused("Across letter 3")
+  for key in ["left", "left", "left", "backspace", "backspace", "right"] { tab.press(key) }
+  expect boxes(tab, "Across") == "_W__P" and tab.is_focused("Across letter 2")
+}
+
+test "a pasted word fills the boxes, as far as they go" {
+  tab = open_game()
+  tab.paste("Across letter 2", "Heather")
+  expect (boxes(tab, "Across"), boxes(tab, "Down")) == ("_HEAT", "___R")
+}

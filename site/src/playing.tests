@@ -1,0 +1,21 @@
+// Steps that the page tests share. The first swatch is made by BRIDE × BEER and by PLUME × PEEL,
+// and reveals the R of BEER.
+import test_tabs { BrowserTab, css, open_blank_tab }
+
+pub fn open_game(address: Str = "/") -> BrowserTab {
+  tab = open_blank_tab()
+  tab.visit(address)
+  tab.set_frame_rate(4)
+  tab
+}
+
+pub fn type_word(tab: BrowserTab, side: Str, word: Str) {
+  tab.click("{side} letter 1")
+  for key in word.chars { tab.press("{key}") }
+}
+
+// What's in one side's boxes, with _ for an empty one.
+pub fn boxes(tab: BrowserTab, side: Str) -> Text {
+  count = tab.count(css(".side-{side.lower_ascii()} input"))
+  List.filled_by(count, i => tab.value("{side} letter {i + 1}").pad_start(1, fill: '_')).join("")
+}

@@ -1,0 +1,4 @@
+// The screen on which a swatch is solved.
+import ./board { Board }
+
+pub view PuzzleRoom() { <Board/> }
