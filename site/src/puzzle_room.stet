@@ -1,4 +1,74 @@
 // The screen on which a swatch is solved.
+import ./advice
 import ./board { Board }
+import ./game
+import ./hanging { Hanging }
+import ./vocabulary
+import ./word_list { WordList }
+import ./words { Pair, Side, read_pair }
 
-pub view PuzzleRoom() { <Board/> }
+const example = read_pair("otter", "trout") else panic("not a pair")
+
+pub view PuzzleRoom() {
+  <div class="room">
+    <Brief/>
+    <form class="loom" on.submit={game.weave()}>
+      <Board/>
+      <Status/>
+      <Actions/>
+    </form>
+    <div class="lists">
+      for side in Side.all { <WordList side={side}/> }
+    </div>
+    <Cloth/>
+  </div>
+}
+
+view Brief() {
+  live puzzle = game.round.puzzle
+
+  <div class="brief">
+    <h2>"Which two words weave this swatch?"</h2>
+    <p>"A square is solid where the letter across is the same as the letter down."</p>
+    <p class="clue">
+      "{@puzzle.answers.size} listed pairs make this pattern. "
+      <b>"★ {@puzzle.clue.stripe.title()} is {@puzzle.clue.letter.capital()}"</b>
+      " in {@puzzle.answers_with_clue().size} of them."
+    </p>
+  </div>
+}
+
+view Status() {
+  <p class="verdict" class.won={game.is_won} role="status">
+    if game.judged is some(attempt) {
+      {advice.explain(attempt.verdict, game.round, attempt.pair, vocabulary.listed)}
+    } else {
+      {advice.next_step(game.round)}
+    }
+  </p>
+}
+
+view Actions() {
+  <div class="actions">
+    <button class="primary" disabled={game.round.attempt() is none}>"Weave it"</button>
+  </div>
+}
+
+view Cloth() {
+  <aside class="cloth" aria-label="Your cloth">
+    <Hanging pair={game.woven?.pair else example}/>
+    <p class="caption muted">
+      match game.woven {
+        none => "Two words made this cloth. Yours will hang here."
+        some(attempt)
+          if attempt.verdict
+            == :wins => "The swatch is also woven by {other_answers(attempt.pair)}."
+        some(_) => "It isn’t the answer, but it’s yours to keep."
+      }
+    </p>
+  </aside>
+}
+
+fn other_answers(found: Pair) -> Text {
+  game.round.puzzle.answers.filter(pair => pair != found).map(pair => pair.title()).join(", ")
+}

@@ -1,0 +1,37 @@
+// What the page says about the letters that are on the loom.
+import ./pattern { Verdict }
+import ./round { Round }
+import ./words { Pair, Word, capitals }
+
+pub fn next_step(round: Round) -> Text {
+  if round.count([:missed, :stray]) > 0 { return flaws(round) }
+  if round.attempt() is not none { return "Every square fits. Weave it!" }
+  "Type in the boxes to search the lists, and pick a word from each."
+}
+
+pub fn explain(verdict: Verdict, round: Round, attempt: Pair, listed: [Word]) -> Text {
+  match verdict {
+    :wins => "A perfect match! {attempt.title()} weaves this swatch."
+    :different => "A fine cloth, but not this one. {flaws(round)}"
+    :unlisted => {
+      unlisted = [attempt.across, attempt.down].filter(word => not listed.has(word))
+      verb = if unlisted.size == 1 { "isn’t" } else { "aren’t" }
+      "The pattern fits, but {unlisted.map(word => capitals(word)).join(" and ")} {verb} in the lists."
+    }
+  }
+}
+
+fn flaws(round: Round) -> Text {
+  missed = round.count([:missed])
+  stray = round.count([:stray])
+  var parts = List<Text>()
+  if missed > 0 {
+    parts.push("{missed.with_noun("square", "squares")} should be solid")
+  }
+
+  if stray > 0 {
+    parts.push("{stray.with_noun("square", "squares")} should be speckled")
+  }
+
+  "{parts.join(", and ")}."
+}

@@ -1,0 +1,49 @@
+// The vocabulary for one side, narrowed by the letters that have been typed there.
+import icons { Icon }
+import ./game
+import ./vocabulary
+import ./words { Side, capitals }
+
+pub view WordList(side: Side) {
+  live line = game.round.line(side)
+  live candidates = @line.candidates(vocabulary.listed)
+  live total = vocabulary.of_length(@line.letters.size).size
+  live chosen = @candidates.find_where(word => word == @line.word())
+
+  // The Tab key stops at one word, and the arrows go on to the others.
+  fn move_focus(index: Int) {
+    if 0 <= index < @candidates.size { Window.focus_match("#words-{side.name} button", index) }
+  }
+
+  <section class="word-list" aria-label="Words {side.name}">
+    <header>
+      <div>
+        <h3>{side.title}</h3>
+        <small class="tally">"{@candidates.size} of {@total}"</small>
+      </div>
+      <button
+        class="ghost icon small"
+        aria-label="Clear {side.name}"
+        data-tip="Clear these letters"
+        on.click={game.clear(side)}
+      >
+        <Icon name={icons.eraser}/>
+      </button>
+    </header>
+    <div class="words" id="words-{side.name}">
+      for index, word in @candidates key capitals(word) {
+        <button
+          class="plain"
+          aria-pressed={@chosen == index}
+          tabindex={if index == (@chosen else 0) { 0 } else { -1 }}
+          on.click={game.pick(side, word)}
+          on.keydown.up.prevent={move_focus(index - 1)}
+          on.keydown.down.prevent={move_focus(index + 1)}
+        >
+          {capitals(word)}
+        </button>
+      }
+      if @candidates.is_empty() { <p class="muted">"No listed word has those letters."</p> }
+    </div>
+  </section>
+}
