@@ -1,12 +1,24 @@
 // What the page says about the letters that are on the loom.
 import ./pattern { Verdict }
 import ./round { Round }
-import ./words { Pair, Word, capitals }
+import ./words { Pair, Side, Word, capitals }
 
 pub fn next_step(round: Round) -> Text {
+  for side in Side.all {
+    (one, other) = round.clash(side) else continue
+    rule = if round.letter(one) == round.letter(other) { "differ" } else { "be the same" }
+    return "The solid squares say that {side.name} letters {one.position + 1} and {other.position + 1} must {rule}."
+  }
+
   if round.count([:missed, :stray]) > 0 { return flaws(round) }
   if round.attempt() is not none { return "Every square fits. Weave it!" }
-  "Type in the boxes to search the lists, and pick a word from each."
+  for (done, other) in [(Side.across, Side.down), (Side.down, Side.across)] {
+    if round.line(done).word() is some(word) {
+      return "If it’s {capitals(word)}, which word {other.name} meets it at just the solid squares?"
+    }
+  }
+
+  "Try a word from the {round.puzzle.clue.stripe.side.title} list, or type in the boxes to search."
 }
 
 pub fn explain(verdict: Verdict, round: Round, attempt: Pair, listed: [Word]) -> Text {

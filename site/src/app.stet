@@ -1,4 +1,5 @@
 import widgets/tabs
+import widgets/tooltips
 import ./free_loom { FreeLoom }
 import ./puzzle_room { PuzzleRoom }
 
@@ -31,5 +32,6 @@ view Page() {
         }
       </tabs.Panel>
     </main>
+    <tooltips.Tooltips/>
   </div>
 }

@@ -25,6 +25,7 @@ input {
 }
 
 input:focus { outline: 3px solid var(--foreground); outline-offset: 0; }
+input::placeholder { color: var(--foreground); opacity: 0.4; font-weight: normal; }
 input.dyed { border-color: rgb(128 128 128 / 0.5); background: var(--dye); color: white; }
 input.pale { color: black; }
 

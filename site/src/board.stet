@@ -47,6 +47,7 @@ view LetterBox(stripe: Stripe) {
       class.pale={@dye.is_pale()}
       style.--dye="rgb({@dye.red} {@dye.green} {@dye.blue})"
       value={@letter?.capital() else ""}
+      placeholder={game.round.carried(stripe)?.capital()}
       on.input={type_in(stripe, value)}
       on.keydown={press(stripe, event)}
     />

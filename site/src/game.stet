@@ -25,6 +25,10 @@ pub fn pick(side: Side, word: Word) { @round.pick(side, word) }
 
 pub fn clear(side: Side) { @round.clear(side) }
 
+pub fn carry_to(side: Side) { @round.carry_to(side) }
+
+pub fn take_hint() { @round.take_hint() }
+
 pub fn weave() {
   pair = @round.attempt() else return
   verdict = @round.puzzle.pattern.judge(pair, vocabulary.listed)

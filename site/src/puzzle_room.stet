@@ -1,4 +1,5 @@
 // The screen on which a swatch is solved.
+import icons { Icon }
 import ./advice
 import ./board { Board }
 import ./game
@@ -49,7 +50,12 @@ view Status() {
 }
 
 view Actions() {
+  live is_answer = game.round.attempt() is some(pair) and game.round.puzzle.answers.has(pair)
+
   <div class="actions">
+    <button type="button" disabled={@is_answer} on.click={game.take_hint()}>
+      <Icon name={icons.lightbulb}/>"Hint"
+    </button>
     <button class="primary" disabled={game.round.attempt() is none}>"Weave it"</button>
   </div>
 }

@@ -34,8 +34,10 @@ test "a wrong pair is woven too, and its verdict goes when a word changes" {
   tab.click("Weave it")
   expect verdict(tab)
     == "A fine cloth, but not this one. 3 squares should be solid, and 1 square should be speckled."
+  tab.click("MOOR")
+  expect verdict(tab) == "3 squares should be solid."
   tab.click("BEAR")
-  expect verdict(tab) == "1 square should be solid."
+  expect verdict(tab) == "The solid squares say that down letters 2 and 3 must be the same."
   expect tab.name_of(css(".hanging")) == "The tartan of BRIDE × DOOR"
 }
 
@@ -50,4 +52,34 @@ test "words that aren't listed are woven, but don't win" {
   tab.click("Weave it")
   expect verdict(tab) == "The pattern fits, but BRINE isn’t in the lists."
   expect tab.name_of(css(".hanging")) == "The tartan of BRINE × BEER"
+}
+
+test "one word's letters show faintly in the other, and Carry over searches for them" {
+  tab = open_game()
+  expect verdict(tab) == "Try a word from the Down list, or type in the boxes to search."
+  tab.click("BEER")
+  expect verdict(tab) == "If it’s BEER, which word across meets it at just the solid squares?"
+  faint = List.filled_by(5, i => tab.attribute("Across letter {i + 1}", "placeholder") else "_")
+  expect faint.join("") == "BR__E" and boxes(tab, "Across") == "_____"
+  tab.click("Carry over to the word across")
+  expect tab.texts(css("#words-across button")) == ["BRIDE"]
+  expect tab.is_disabled("Carry over to the word across")
+}
+
+test "Carry over leaves a revealed letter alone" {
+  tab = open_game()
+  tab.click("PLUME")
+  tab.click("Carry over to the word down")
+  expect boxes(tab, "Down") == "PEER"
+}
+
+test "a hint puts back a wrong word and outlasts Clear, and hints stop at an answer" {
+  tab = open_game()
+  tab.click("ACORN")
+  tab.click("Hint")
+  expect boxes(tab, "Across") == "B____"
+  tab.click("Clear across")
+  expect boxes(tab, "Across") == "B____" and tab.count(css(".revealed")) == 2
+  for _ in 0..7 { tab.click("Hint") }
+  expect (boxes(tab, "Across"), boxes(tab, "Down")) == ("BRIDE", "BEER") and tab.is_disabled("Hint")
 }

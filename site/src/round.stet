@@ -1,7 +1,7 @@
 // A puzzle in play: the letters that are on the loom, and how they compare with the pattern.
 import ./letters { Letter }
 import ./line { Line }
-import ./puzzle { Clue, Puzzle, Stripe }
+import ./puzzle { Clue, Puzzle, Stripe, clues_for }
 import ./words { Pair, Side, Word }
 
 pub type Round {
@@ -45,6 +45,66 @@ pub fn Round.clear(edit self, side: Side) {
 }
 
 pub fn Round.attempt(self) -> Pair? { Pair { across: try @across.word(), down: try @down.word() } }
+
+// The stripes that cross this one in a solid square.
+fn Round.partners(self, stripe: Stripe) -> List<Stripe> {
+  pattern = @puzzle.pattern
+  match stripe.side {
+    :across => @stripes(:down).filter(row => pattern.is_solid(stripe.position, row.position))
+    :down => @stripes(:across).filter(column => pattern.is_solid(column.position, stripe.position))
+  }
+}
+
+// The letter that solid squares carry to this stripe from the other word, if they agree on one.
+pub fn Round.carried(self, stripe: Stripe) -> Letter? {
+  letters = @partners(stripe).filter_map(partner => @letter(partner))
+  first = try letters.first()
+  if letters.all(letter => letter == first) { first } else { none }
+}
+
+// The search that one side would have with its carried letters. A revealed letter isn't replaced.
+fn Round.carried_search(self, side: Side) -> List<Letter?> {
+  @stripes(side).map(stripe => {
+    typed = @line(side).search[stripe.position]
+    if typed is not none and typed == @revealed(stripe) { return typed }
+    if @carried(stripe) is some(letter) { some(letter) } else { typed }
+  })
+}
+
+pub fn Round.can_carry_to(self, side: Side) -> Bool { @carried_search(side) != @line(side).search }
+
+pub fn Round.carry_to(edit self, side: Side) {
+  search = @carried_search(side)
+  for position, letter in search { @line(side).write(position, letter) }
+}
+
+// Two letters of one word that can't both be right, whatever the other word is. Stripes that share
+// a solid partner have the same letter, and stripes with the same letter have the same partners.
+pub fn Round.clash(self, side: Side) -> (Stripe, Stripe)? {
+  filled = @stripes(side).filter(stripe => @letter(stripe) is not none)
+  for i, later in filled {
+    for earlier in filled[..i] {
+      if @partners(earlier).is_empty() and @partners(later).is_empty() { continue }
+      are_twins = @partners(earlier) == @partners(later)
+      if are_twins != (@letter(earlier) == @letter(later)) { return (earlier, later) }
+    }
+  }
+
+  none
+}
+
+// Every hint comes from the same answer, so following them always leads to a win.
+fn Round.next_hint(self) -> Clue? {
+  answer = @puzzle.answers_with_clue()[0]
+  clues_for(answer).first_where(clue => @letter(clue.stripe) != clue.letter)
+}
+
+pub fn Round.take_hint(edit self) {
+  clue = @next_hint() else return
+  if not @clues.has(clue) { @clues.push(clue) }
+  @line(clue.stripe.side).put_back()
+  @write(clue.stripe, clue.letter)
+}
 
 pub type Square =
   | speckled  // It shouldn't be solid, and isn't.

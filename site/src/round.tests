@@ -51,3 +51,53 @@ test "each square is compared with the pattern once it has both its letters" {
   expect Square.all.map(kind => round.count([kind])) == [13, 0, 3, 2, 2]
   expect (round.square(4, 0), round.square(3, 2), round.square(0, 3)) == (:matched, :missed, :stray)
 }
+
+test "solid squares carry letters to the other word, and replace those carried before" {
+  var round = sample_round()
+  expect not round.can_carry_to(:down)
+  round.pick(:across, word("spool"))
+  round.carry_to(:down)
+  expect on_loom(round) == "spool loo_" and not round.can_carry_to(:down)
+  round.pick(:down, word("loom"))
+  round.pick(:across, word("sheep"))
+  round.carry_to(:down)
+  expect on_loom(round) == "sheep pee_"
+}
+
+test "squares that disagree carry nothing" {
+  var round = sample_round()
+  round.pick(:across, word("spear"))
+  round.carry_to(:down)
+  expect on_loom(round) == "spear r___"
+}
+
+test "a word clashes if it repeats letters in the wrong places" {
+  (text, expected) =
+    each(("spear", some((2, 3))), ("spoos", some((0, 4))), ("ssool", none), ("sheep", none))
+  var round = sample_round()
+  round.pick(:across, word(text))
+  expect round.clash(:across).map(((one, other)) => (Int(one.position), Int(other.position)))
+    == expected
+}
+
+type Move = write(Side, u8, Letter?) | pick(Side, u8) | clear(Side) | carry(Side) | hint
+
+test "whatever the player has done, hints lead to a win" (moves: List<Move>) {
+  var round = sample_round()
+  for move in moves {
+    match move {
+      :write(side, at, letter) =>
+        round.write(round.stripes(side)[at % round.stripes(side).size], letter)
+      :pick(side, at) => {
+        choices = round.line(side).candidates(few_words())
+        if not choices.is_empty() { round.pick(side, choices[at % choices.size]) }
+      }
+      :clear(side) => round.clear(side)
+      :carry(side) => round.carry_to(side)
+      :hint => round.take_hint()
+    }
+  }
+
+  for _ in 0..9 { round.take_hint() }
+  expect round.attempt() == pair("spool", "loom") and round.next_hint() is none
+}

@@ -38,6 +38,7 @@ pub fn paint_swatch(pen: CanvasRenderingContext2D, round: Round) {
   pen.clear_rect(0, 0, pen.canvas.width, pen.canvas.height)
   paint_loose_ends(pen, fabric)
   pen.draw_image(picture_of(fabric, gauge), margin, margin)
+  if round.attempt() is none { paint_guides(pen) }
   for row in 0..round.puzzle.pattern.length(:down) {
     for column in 0..round.puzzle.pattern.length(:across) { mark_square(pen, round, column, row) }
   }
@@ -62,6 +63,14 @@ fn paint_loose_ends(pen: CanvasRenderingContext2D, fabric: Fabric) {
 
 // How much is worn off a thread's end. It only has to look irregular.
 fn fraying(thread: Int) -> Int { thread * thread * 7 % 11 }
+
+// Without these lines, undyed stripes would run together.
+fn paint_guides(pen: CanvasRenderingContext2D) {
+  (width, height) = (pen.canvas.width - 2 * margin, pen.canvas.height - 2 * margin)
+  pen.fill_style = "rgb(70 50 30 / 0.35)"
+  for x in 0..=width by square { pen.fill_rect(margin + x - 1, margin, 2, height) }
+  for y in 0..=height by square { pen.fill_rect(margin, margin + y - 1, width, 2) }
+}
 
 fn mark_square(pen: CanvasRenderingContext2D, round: Round, column: Size, row: Size) {
   pen.save()

@@ -1,9 +1,12 @@
 .word-list { display: flex; flex-direction: column; min-height: 0; overflow: hidden; border: 1px solid var(--border); border-radius: var(--radius); background: var(--card); }
 
-header { display: flex; align-items: center; justify-content: space-between; padding: 0.5rem 0.4rem 0.4rem 0.7rem; border-bottom: 1px dashed var(--border); }
+header { display: flex; align-items: center; justify-content: space-between; padding: 0.5rem 0.4rem 0.4rem 0.7rem; }
 h3 { margin: 0; }
 
-.words { flex: 1; overflow-y: auto; padding: 0.25rem; scrollbar-width: thin; }
+.carry { align-self: stretch; margin: 0 0.5rem 0.5rem; }
+.carry:enabled { border-color: var(--gold); color: var(--gold); }
+
+.words { flex: 1; border-top: 1px dashed var(--border); overflow-y: auto; padding: 0.25rem; scrollbar-width: thin; }
 .words p { padding: 0.45rem; }
 
 /* The letters line up, so that the eye can run down one position. */

@@ -30,6 +30,15 @@ pub view WordList(side: Side) {
         <Icon name={icons.eraser}/>
       </button>
     </header>
+    <button
+      class="carry small"
+      aria-label="Carry over to the word {side.name}"
+      data-tip="Search for the letters that the solid squares carry from the other word"
+      disabled={not game.round.can_carry_to(side)}
+      on.click={game.carry_to(side)}
+    >
+      "Carry over"
+    </button>
     <div class="words" id="words-{side.name}">
       for index, word in @candidates key capitals(word) {
         <button
