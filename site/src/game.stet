@@ -1,15 +1,21 @@
 // The state of the puzzle that's being played.
+import router
+import storage
 import ./letters { Letter }
 import ./pattern { Verdict }
 import ./puzzle { Stripe }
 import ./round { Round }
-import ./swatches { Swatch }
+import ./swatches { Level, Swatch, SwatchNumber }
+import ./progress { Progress }
 import ./vocabulary
 import ./words { Pair, Side, Word }
 
 pub data Attempt { pair: Pair, verdict: Verdict }
 
-pub var swatch = Swatch { level: :ribbon, number: 1 }
+live saved = storage.slot("progress", Progress {})
+pub live progress = @saved.value
+
+pub var swatch = linked_swatch() else @progress.last_opened
 pub var round = Round(@swatch.puzzle())
 
 // The last attempt that was woven for this swatch.
@@ -18,6 +24,26 @@ pub var woven: Attempt? = none
 // A verdict is shown only while its words are still on the loom.
 pub live judged = if @woven?.pair == @round.attempt() { @woven } else { none }
 pub live is_won = @judged?.verdict == :wins
+
+fn linked_swatch() -> Swatch? {
+  level = try Level.from_name(try router.query("size"))
+  number = try router.query("swatch")?.to_int()
+  Swatch { level, number: try SwatchNumber.of(number) }
+}
+
+pub fn open(chosen: Swatch) {
+  @swatch = chosen
+  @round = Round(chosen.puzzle())
+  @woven = none
+  @saved.change(it => it.last_opened = chosen)
+  router.replace("?size={chosen.level.name}&swatch={chosen.number}")
+}
+
+pub fn open_level(level: Level) {
+  if level != @swatch.level { open(@progress.start_of(level)) }
+}
+
+pub fn open_next() { open(@progress.after(@swatch)) }
 
 pub fn write(stripe: Stripe, letter: Letter?) { @round.write(stripe, letter) }
 
@@ -33,4 +59,6 @@ pub fn weave() {
   pair = @round.attempt() else return
   verdict = @round.puzzle.pattern.judge(pair, vocabulary.listed)
   @woven = Attempt { pair, verdict }
+  solved = @swatch
+  if verdict == :wins { @saved.change(it => it.solve(solved)) }
 }

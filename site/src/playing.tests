@@ -19,3 +19,7 @@ pub fn boxes(tab: BrowserTab, side: Str) -> Text {
   count = tab.count(css(".side-{side.lower_ascii()} input"))
   List.filled_by(count, i => tab.value("{side} letter {i + 1}").pad_start(1, fill: '_')).join("")
 }
+
+pub fn weave(tab: BrowserTab, across: Str, down: Str) {
+  for button in [across, down, "Weave it"] { tab.click(button) }
+}

@@ -16,9 +16,8 @@
 .verdict { display: grid; place-content: center; min-height: 3.1rem; margin: 0; padding-inline: 0.75rem; border-radius: var(--radius); font: 1.05rem/1.25 var(--font-heading); text-align: center; }
 .verdict.won { background: #1d5a3a; color: white; }
 
-.actions { display: flex; gap: 0.5rem; }
-.actions button { min-height: 2.6rem; }
-.actions .primary { flex: 1; }
+.actions { display: grid; grid-template-columns: repeat(3, minmax(0, 1fr)); gap: 0.5rem; }
+.actions button { width: 100%; min-height: 2.6rem; }
 
 /* The lists are as tall as what's beside them, and scroll. */
 .lists { grid-area: lists; display: grid; grid-template: minmax(0, 1fr) / repeat(2, minmax(0, 1fr)); gap: 0.5rem; contain: size; }

@@ -5,6 +5,7 @@ import ./board { Board }
 import ./game
 import ./hanging { Hanging }
 import ./vocabulary
+import ./swatch_picker { SwatchPicker }
 import ./word_list { WordList }
 import ./words { Pair, Side, read_pair }
 
@@ -29,6 +30,7 @@ view Brief() {
   live puzzle = game.round.puzzle
 
   <div class="brief">
+    <SwatchPicker/>
     <h2>"Which two words weave this swatch?"</h2>
     <p>"A square is solid where the letter across is the same as the letter down."</p>
     <p class="clue">
@@ -56,7 +58,12 @@ view Actions() {
     <button type="button" disabled={@is_answer} on.click={game.take_hint()}>
       <Icon name={icons.lightbulb}/>"Hint"
     </button>
-    <button class="primary" disabled={game.round.attempt() is none}>"Weave it"</button>
+    <button class.primary={not game.is_won} disabled={game.round.attempt() is none}>
+      "Weave it"
+    </button>
+    <button type="button" class.primary={game.is_won} on.click={game.open_next()}>
+      if game.progress.solved.has(game.swatch) { "Next swatch" } else { "Skip" }
+    </button>
   </div>
 }
 

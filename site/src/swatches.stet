@@ -1,4 +1,5 @@
 // The numbered swatches. Each number always gives the same puzzle, so that friends can share one.
+import json { Json }
 import random
 import ./pattern { Pattern }
 import ./puzzle { Puzzle, clues_for }
@@ -17,6 +18,15 @@ pub const swatches_per_level = 50
 pub type SwatchNumber = Int where 1 <= it <= swatches_per_level
 
 pub data Swatch { level: Level, number: SwatchNumber }
+
+Level is Json
+Swatch is Json
+
+pub const all_swatches: List<Swatch> = Level.all.flat_map(level => level.swatches())
+
+pub fn Level.swatches(self) -> List<Swatch> {
+  List.filled_by(swatches_per_level, i => Swatch { level: self, number: i + 1 })
+}
 
 // The tests try every swatch, to see that the search ends with a puzzle.
 pub fn Swatch.puzzle(self) -> Puzzle {

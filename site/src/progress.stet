@@ -1,0 +1,31 @@
+// Which swatches have been solved, and which to offer next.
+import json { Json }
+import ./swatches { Level, Swatch, all_swatches }
+
+pub data Progress {
+  solved: List<Swatch> = [],
+  last_opened: Swatch = Swatch { level: :ribbon, number: 1 },
+}
+
+Progress is Json
+
+pub fn Progress.solve(edit self, swatch: Swatch) {
+  if not @solved.has(swatch) { @solved.push(swatch) }
+}
+
+pub fn Progress.solved_in(self, level: Level) -> Int {
+  @solved.count(swatch => swatch.level == level)
+}
+
+// The level's first unsolved swatch, or its first if it's finished.
+pub fn Progress.start_of(self, level: Level) -> Swatch {
+  level.swatches().first_where(swatch => not @solved.has(swatch)) else Swatch { level, number: 1 }
+}
+
+// The next unsolved swatch, going round from the last level to the first. Once they're all solved,
+// it's just the next one.
+pub fn Progress.after(self, current: Swatch) -> Swatch {
+  index = all_swatches.find(current) else panic("every swatch is in the list")
+  others = all_swatches[index + 1..] + all_swatches[..index]
+  others.first_where(swatch => not @solved.has(swatch)) else others[0]
+}

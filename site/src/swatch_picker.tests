@@ -1,0 +1,49 @@
+import test_tabs { css }
+import ./playing { boxes, open_game, weave }
+
+with test_tabs
+
+test "a win is counted once, leads on to a fresh swatch, and outlasts a reload" {
+  tab = open_game()
+  weave(tab, "BRIDE", "DOOR")
+  expect tab.texts(css(".score")) == ["0 of 50 solved"] and not tab.is_visible("Next swatch")
+  tab.click("BEER")
+  tab.double_click("Weave it")
+  expect tab.texts(css(".score")) == ["1 of 50 solved"] and tab.value("Swatch") == "1"
+  tab.click("Next swatch")
+  expect (boxes(tab, "Across"), boxes(tab, "Down")) == ("____R", "____")
+  expect tab.address() == "/?size=ribbon&swatch=2"
+  tab.visit("/")
+  expect tab.value("Swatch") == "2" and tab.texts(css(".score")) == ["1 of 50 solved"]
+}
+
+test "another size has its own swatches, and pressing the same size loses nothing" {
+  tab = open_game()
+  tab.click("Scarf")
+  expect (boxes(tab, "Across"), boxes(tab, "Down")) == ("______", "Q____")
+  tab.click("QUILL")
+  tab.click("Scarf")
+  expect boxes(tab, "Down") == "QUILL"
+  tab.type("Swatch", "No. 50")
+  expect tab.address() == "/?size=scarf&swatch=50"
+}
+
+test "a link opens its swatch, and a broken one is ignored" {
+  tab = open_game("/?size=kilt&swatch=1")
+  expect boxes(tab, "Down") == "___M___"
+  for query in ["size=kilt&swatch=51", "size=sock&swatch=2", "size=kilt&swatch=x"] {
+    tab.visit("/?{query}")
+    expect boxes(tab, "Down") == "___R"
+  }
+}
+
+test "wins in two tabs are both kept, and each tab stays on its own swatch" {
+  one = open_game()
+  other = open_game()
+  other.click("Scarf")
+  weave(one, "BRIDE", "BEER")
+  weave(other, "SCROLL", "QUILL")
+  for tab in [one, other] { expect tab.texts(css(".score")) == ["1 of 50 solved"] }
+  one.click("Scarf")
+  expect one.value("Swatch") == "2" and other.value("Swatch") == "1"
+}
