@@ -1,11 +1,14 @@
 import widgets/tabs
+import widgets/toasts
 import widgets/tooltips
+import ./chest_room { ChestRoom }
 import ./free_loom { FreeLoom }
 import ./puzzle_room { PuzzleRoom }
 
 table Room  | title: Str {
   puzzle    | "Puzzle"
   free_loom | "Free loom"
+  chest     | "Chest"
 }
 
 var room = Room.puzzle
@@ -21,7 +24,10 @@ view Page() {
         selected={@room}
         on.select={@room = value}
       >
-        view label(tab) { {tab.title} }
+        view label(tab) {
+          {tab.title}
+          if tab == :chest and not chest_room.cloths.is_empty() { " ({chest_room.cloths.size})" }
+        }
       </tabs.Tabs>
     </header>
     <main>
@@ -29,9 +35,11 @@ view Page() {
         match @room {
           :puzzle => <PuzzleRoom/>
           :free_loom => <FreeLoom/>
+          :chest => <ChestRoom/>
         }
       </tabs.Panel>
     </main>
     <tooltips.Tooltips/>
+    <toasts.ToastList/>
   </div>
 }

@@ -1,4 +1,6 @@
 // A loom with no puzzle on it, which weaves any two words.
+import ./chest { Cloth }
+import ./chest_room
 import ./hanging { Hanging }
 import ./letters { Letter }
 import ./words { Pair, longest_word, read_pair }
@@ -11,7 +13,10 @@ var woven = example
 
 live typed_pair = read_pair(@across, @down)
 
-fn weave() { @woven = @typed_pair else return }
+fn weave() {
+  @woven = @typed_pair else return
+  chest_room.keep(Cloth { pair: @woven })
+}
 
 pub view FreeLoom() {
   <div class="free-loom">

@@ -1,6 +1,8 @@
 // The state of the puzzle that's being played.
 import router
 import storage
+import ./chest { Cloth }
+import ./chest_room
 import ./letters { Letter }
 import ./pattern { Verdict }
 import ./puzzle { Stripe }
@@ -59,6 +61,7 @@ pub fn weave() {
   pair = @round.attempt() else return
   verdict = @round.puzzle.pattern.judge(pair, vocabulary.listed)
   @woven = Attempt { pair, verdict }
-  solved = @swatch
-  if verdict == :wins { @saved.change(it => it.solve(solved)) }
+  solved = if verdict == :wins { some(@swatch) } else { none }
+  if solved is some(won) { @saved.change(it => it.solve(won)) }
+  chest_room.keep(Cloth { pair, solved })
 }

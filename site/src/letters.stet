@@ -1,4 +1,5 @@
 // The alphabet, and the yarn that stands for each letter.
+import json { Json }
 
 pub data Color { red: u8, green: u8, blue: u8 }
 
@@ -39,6 +40,8 @@ pub table Letter | dye_name: Str | dye: Color         | threads: Size {
   y              | "Primrose"    | rgb(244, 220, 85)  | 4
   z              | "Lichen"      | rgb(165, 203, 84)  | 4
 }
+
+Letter is Json
 
 // Two colors can be told apart if their red, green and blue differ by at least this much in all.
 pub spec fn are_distinct(one: Color, other: Color) -> Bool {

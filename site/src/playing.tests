@@ -23,3 +23,10 @@ pub fn boxes(tab: BrowserTab, side: Str) -> Text {
 pub fn weave(tab: BrowserTab, across: Str, down: Str) {
   for button in [across, down, "Weave it"] { tab.click(button) }
 }
+
+pub fn weave_freely(tab: BrowserTab, across: Str, down: Str) {
+  tab.click("Free loom")
+  tab.type("Word across", across)
+  tab.type("Word down", down)
+  tab.click("Weave")
+}

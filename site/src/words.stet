@@ -1,4 +1,5 @@
 // Words, and the pairs of them that make a cloth.
+import json { Json }
 import text_search
 import ./letters { Letter }
 
@@ -9,6 +10,7 @@ pub type Word = List<Letter> where 1 <= it.size <= longest_word
 // The word across dyes the lengthwise stripes, one for each column. The word down dyes the
 // crosswise stripes, one for each row.
 pub data Pair { across: Word, down: Word }
+Pair is Json
 
 pub table Side | title: Str {
   across       | "Across"

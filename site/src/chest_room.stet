@@ -1,0 +1,91 @@
+// The screen that shows every cloth that's been kept.
+import browser
+import storage
+import widgets/dialog
+import widgets/toasts
+import ./chest { Chest, Cloth }
+import ./fabric { gauge_for, tartan }
+import ./hanging { Hanging }
+import ./paint { pen_of, picture_of }
+import ./words { Pair }
+
+const sample_size = 456
+
+// Each sample is a canvas, so a full chest is shown a few at a time.
+const samples_at_a_time = 20
+
+live chest = storage.slot("chest", Chest())
+pub live cloths = @chest.value.cloths
+
+pub fn keep(cloth: Cloth) { @chest.change(it => it.keep(cloth)) }
+
+action discard(cloth: Cloth) {
+  overlap if running
+
+  @chest.change(it => it.remove(cloth.pair))
+  if await toasts.show_with_button("{cloth.pair.title()} was removed.", "Undo") { keep(cloth) }
+}
+
+pub view ChestRoom() {
+  var limit = samples_at_a_time
+  var opened: Pair? = none
+
+  <section class="stack" tabindex="-1">
+    <h2>"Your chest"</h2>
+    if @cloths.is_empty() {
+      <p class="empty">
+        "Nothing here yet. Every pair that you weave is kept, whether it wins or not."
+      </p>
+    }
+    <div class="samples">
+      for cloth in @cloths[..min(@limit, @cloths.size)] key cloth.pair.title() {
+        <Sample cloth={cloth} on.open={@opened = cloth.pair}/>
+      }
+    </div>
+    if @cloths.size > @limit {
+      <button on.click={@limit += samples_at_a_time}>"Show more"</button>
+    }
+    if @cloths.first_where(kept => kept.pair == @opened) is some(cloth) {
+      <Unfolded cloth={cloth} on.close={@opened = none}/>
+    }
+  </section>
+}
+
+view Sample(cloth: Cloth, on.open) {
+  <button class="plain sample" on.click={on.open()}>
+    <canvas
+      width={sample_size}
+      height={sample_size}
+      aria-hidden="true"
+      on.mount={paint_sample(element, cloth.pair)}
+    ></canvas>
+    <b>{cloth.pair.title()}</b>
+    if cloth.solved is some(swatch) {
+      <small>"★ Solved {swatch.level.title} No. {swatch.number}"</small>
+    }
+  </button>
+}
+
+fn paint_sample(canvas: HTMLCanvasElement, pair: Pair) {
+  gauge = gauge_for(pair, sample_size)
+  threads = sample_size / gauge
+  pen_of(canvas).draw_image(picture_of(tartan(pair, threads, threads), gauge), 0, 0)
+}
+
+view Unfolded(cloth: Cloth, on.close) {
+  <dialog.Dialog class="unfolded" aria-label={cloth.pair.title()} on.close={on.close()}>
+    <Hanging pair={cloth.pair}/>
+    <div class="choices">
+      <button
+        class="ghost"
+        on.click={
+          discard(cloth)
+          on.close()
+        }
+      >
+        "Remove"
+      </button>
+      <button class="primary" autofocus on.click={on.close()}>"Close"</button>
+    </div>
+  </dialog.Dialog>
+}

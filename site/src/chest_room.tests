@@ -1,0 +1,49 @@
+import json
+import test_tabs { css }
+import ./letters { Letter }
+import ./pixels { dyes_at }
+import ./playing { open_game, weave, weave_freely }
+
+with test_tabs
+
+test "every attempt is kept once, newest first, and a win keeps its star" {
+  tab = open_game()
+  weave(tab, "BRIDE", "BEER")
+  weave(tab, "ACORN", "DOOR")
+  weave_freely(tab, "Ada", "Alan")
+  weave_freely(tab, "bride", "beer")
+  tab.reload()
+  tab.click("Chest (3)")
+  expect tab.texts(css(".sample b")) == ["BRIDE × BEER", "ADA × ALAN", "ACORN × DOOR"]
+  expect tab.texts(css(".sample small")) == ["★ Solved Ribbon No. 1"]
+
+  // The first letters cross in the middle of a sample.
+  middles = [1, 2, 3].map(n => dyes_at(tab, css(".sample:nth-child({n}) canvas"), 224, 228, 2))
+  expect middles == ["b", "a", "ad"]
+}
+
+test "a cloth that's removed can be brought back" {
+  tab = open_game()
+  weave(tab, "BRIDE", "BEER")
+  tab.click("Chest (1)")
+  tab.click(css(".sample"))
+  tab.click("Remove")
+  expect tab.has_text(css(".empty"), "Nothing here yet.")
+  tab.click("Undo")
+  expect tab.texts(css(".sample small")) == ["★ Solved Ribbon No. 1"]
+  expect tab.count(css("dialog")) == 0
+}
+
+test "a full chest is shown twenty at a time" {
+  var full = Chest()
+  for letter in Letter.all {
+    full.keep(Cloth { pair: Pair { across: [letter], down: [:a] } })
+  }
+
+  tab = open_game()
+  tab.store(:local, "chest", json.encode(full))
+  tab.click("Chest (26)")
+  expect tab.count(css(".sample")) == 20
+  tab.click("Show more")
+  expect tab.count(css(".sample")) == 26 and not tab.is_visible("Show more")
+}
