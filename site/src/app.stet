@@ -4,6 +4,7 @@ import widgets/tooltips
 import ./chest_room { ChestRoom }
 import ./free_loom { FreeLoom }
 import ./puzzle_room { PuzzleRoom }
+import ./sharing
 
 table Room  | title: Str {
   puzzle    | "Puzzle"
@@ -11,7 +12,7 @@ table Room  | title: Str {
   chest     | "Chest"
 }
 
-var room = Room.puzzle
+var room: Room = if sharing.linked_cloth() is none { :puzzle } else { :free_loom }
 
 view Page() {
   <div class="page">

@@ -5,7 +5,7 @@ import widgets/dialog
 import widgets/toasts
 import ./chest { Chest, Cloth }
 import ./fabric { gauge_for, tartan }
-import ./hanging { Hanging }
+import ./keepsake { Keepsake }
 import ./paint { pen_of, picture_of }
 import ./words { Pair }
 
@@ -74,7 +74,7 @@ fn paint_sample(canvas: HTMLCanvasElement, pair: Pair) {
 
 view Unfolded(cloth: Cloth, on.close) {
   <dialog.Dialog class="unfolded" aria-label={cloth.pair.title()} on.close={on.close()}>
-    <Hanging pair={cloth.pair}/>
+    <Keepsake pair={cloth.pair}/>
     <div class="choices">
       <button
         class="ghost"

@@ -1,4 +1,5 @@
-.free-loom { display: grid; grid-template-columns: minmax(0, 1fr) var(--cloth-width); gap: 2rem 4rem; align-items: start; }
+.free-loom { display: grid; grid-template: auto 1fr / minmax(0, 1fr) var(--cloth-width); gap: 1.5rem 4rem; align-items: start; }
+.cloth { grid-row: span 2; justify-self: center; max-width: 100%; }
 
 form { display: flex; flex-flow: row wrap; align-items: end; gap: 0.75rem; }
 label { flex: 1 1 8rem; }
@@ -21,5 +22,5 @@ form button { align-self: end; height: 3rem; padding-inline: 2rem; }
 }
 
 @media (max-width: 800px) {
-  .free-loom { grid-template-columns: minmax(0, 1fr); }
+  .free-loom { grid-template: none / minmax(0, 1fr); }
 }

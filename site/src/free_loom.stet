@@ -1,15 +1,16 @@
 // A loom with no puzzle on it, which weaves any two words.
 import ./chest { Cloth }
 import ./chest_room
-import ./hanging { Hanging }
+import ./keepsake { Keepsake }
 import ./letters { Letter }
-import ./words { Pair, longest_word, read_pair }
+import ./sharing
+import ./words { Pair, capitals, longest_word, read_pair }
 
 const example = read_pair("spelling", "tartan") else panic("not a pair")
 
-var across = "Spelling"
-var down = "Tartan"
-var woven = example
+var woven = sharing.linked_cloth() else example
+var across = capitals(@woven.across)
+var down = capitals(@woven.down)
 
 live typed_pair = read_pair(@across, @down)
 
@@ -35,10 +36,12 @@ pub view FreeLoom() {
           "Only the letters A to Z are woven."
         }
       </p>
+    </section>
+    <div class="cloth"><Keepsake pair={@woven}/></div>
+    <section class="stack">
       <h3>"The yarns"</h3>
       <Yarns pair={@woven}/>
     </section>
-    <Hanging pair={@woven}/>
   </div>
 }
 

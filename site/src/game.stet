@@ -7,7 +7,8 @@ import ./letters { Letter }
 import ./pattern { Verdict }
 import ./puzzle { Stripe }
 import ./round { Round }
-import ./swatches { Level, Swatch, SwatchNumber }
+import ./sharing
+import ./swatches { Level, Swatch }
 import ./progress { Progress }
 import ./vocabulary
 import ./words { Pair, Side, Word }
@@ -17,7 +18,7 @@ pub data Attempt { pair: Pair, verdict: Verdict }
 live saved = storage.slot("progress", Progress {})
 pub live progress = @saved.value
 
-pub var swatch = linked_swatch() else @progress.last_opened
+pub var swatch = sharing.linked_swatch() else @progress.last_opened
 pub var round = Round(@swatch.puzzle())
 
 // The last attempt that was woven for this swatch.
@@ -27,18 +28,12 @@ pub var woven: Attempt? = none
 pub live judged = if @woven?.pair == @round.attempt() { @woven } else { none }
 pub live is_won = @judged?.verdict == :wins
 
-fn linked_swatch() -> Swatch? {
-  level = try Level.from_name(try router.query("size"))
-  number = try router.query("swatch")?.to_int()
-  Swatch { level, number: try SwatchNumber.of(number) }
-}
-
 pub fn open(chosen: Swatch) {
   @swatch = chosen
   @round = Round(chosen.puzzle())
   @woven = none
   @saved.change(it => it.last_opened = chosen)
-  router.replace("?size={chosen.level.name}&swatch={chosen.number}")
+  router.replace(sharing.swatch_query(chosen))
 }
 
 pub fn open_level(level: Level) {

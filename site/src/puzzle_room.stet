@@ -3,7 +3,7 @@ import icons { Icon }
 import ./advice
 import ./board { Board }
 import ./game
-import ./hanging { Hanging }
+import ./keepsake { Keepsake }
 import ./vocabulary
 import ./swatch_picker { SwatchPicker }
 import ./word_list { WordList }
@@ -69,7 +69,7 @@ view Actions() {
 
 view Cloth() {
   <aside class="cloth" aria-label="Your cloth">
-    <Hanging pair={game.woven?.pair else example}/>
+    <Keepsake pair={game.woven?.pair else example}/>
     <p class="caption muted">
       match game.woven {
         none => "Two words made this cloth. Yours will hang here."

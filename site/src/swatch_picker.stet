@@ -1,5 +1,7 @@
 // The controls that choose a level, and a swatch in it.
+import icons { Icon }
 import ./game
+import ./sharing
 import ./swatches { Level, Swatch, swatches_per_level }
 
 pub view SwatchPicker() {
@@ -29,5 +31,13 @@ pub view SwatchPicker() {
     <small class="score muted">
       "{game.progress.solved_in(game.swatch.level)} of {swatches_per_level} solved"
     </small>
+    <button
+      class="ghost icon"
+      aria-label="Share this swatch"
+      data-tip="Copy a link to this puzzle"
+      on.click={sharing.copy_swatch_link(game.swatch)}
+    >
+      <Icon name={icons.link}/>
+    </button>
   </div>
 }
