@@ -3,6 +3,7 @@ import widgets/toasts
 import widgets/tooltips
 import ./chest_room { ChestRoom }
 import ./free_loom { FreeLoom }
+import ./help { Help }
 import ./puzzle_room { PuzzleRoom }
 import ./sharing
 
@@ -30,6 +31,7 @@ view Page() {
           if tab == :chest and not chest_room.cloths.is_empty() { " ({chest_room.cloths.size})" }
         }
       </tabs.Tabs>
+      <Help/>
     </header>
     <main>
       <tabs.Panel id="rooms">

@@ -1,0 +1,11 @@
+import test_tabs
+import ./playing { boxes, open_game }
+
+test "reading the rules leaves the loom as it was" with test_tabs {
+  tab = open_game()
+  tab.click("BEER")
+  tab.click("How to play")
+  expect tab.is_visible("A plaid is two words, compared")
+  tab.click("Got it")
+  expect not tab.is_visible("A plaid is two words, compared") and boxes(tab, "Down") == "BEER"
+}
