@@ -49,26 +49,29 @@ view LetterBox(stripe: Stripe) {
       value={@letter?.capital() else ""}
       placeholder={game.round.carried(stripe)?.capital()}
       on.input={type_in(stripe, value)}
+      on.paste.prevent={fill_from(stripe, event.text)}
       on.keydown={press(stripe, event)}
     />
   </span>
 }
 
-// Each new letter goes in a box of its own, so a whole word can be typed or pasted.
 fn type_in(stripe: Stripe, text: Str) {
   if text.is_empty() { game.write(stripe, none) }
+  if text.char_count() == 1 { return fill_from(stripe, text) }
+
+  // A key that's typed into a full box lands on one side or the other of the letter that was there.
+  before = game.round.letter(stripe)?.capital() else ""
+  fill_from(stripe, text.strip_prefix(before) else text.strip_suffix(before) else text)
+}
+
+// Each letter goes in a box of its own, so a whole word can be typed or pasted.
+fn fill_from(stripe: Stripe, text: Str) {
   boxes = game.round.stripes(stripe.side)
-  for i, letter in new_letters(text, game.round.letter(stripe)) {
+  for i, letter in letters_in(text) {
     box = boxes.get(stripe.position + i) else return
     game.write(box, letter)
     move_focus(box, 1)
   }
-}
-
-// A key that's typed into a full box lands on one side or the other of the letter that was there.
-fn new_letters(text: Str, was_there: Letter?) -> List<Letter> {
-  before = was_there?.capital() else ""
-  letters_in(text.strip_prefix(before) else text.strip_suffix(before) else text)
 }
 
 fn press(stripe: Stripe, event: KeyEvent) {

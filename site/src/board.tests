@@ -68,3 +68,16 @@ test "a pasted word fills the boxes, as far as they go" {
   tab.paste("Across letter 2", "Heather")
   expect (boxes(tab, "Across"), boxes(tab, "Down")) == ("_HEAT", "___R")
 }
+
+test "a selected letter can be replaced by itself, or by a word that starts with it" {
+  tab = open_game()
+  type_word(tab, "Across", "sheep")
+
+  // The Tab key selects what's in a box.
+  tab.press_in("Across letter 1", "tab")
+  tab.press("H")
+  expect tab.is_focused("Across letter 3")
+  tab.press_in("Across letter 1", "tab")
+  tab.paste("Across letter 2", "HAWL")
+  expect boxes(tab, "Across") == "SHAWL"
+}
