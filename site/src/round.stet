@@ -71,7 +71,12 @@ fn Round.carried_search(self, side: Side) -> List<Letter?> {
   })
 }
 
-pub fn Round.can_carry_to(self, side: Side) -> Bool { @carried_search(side) != @line(side).search }
+// Whether carrying would add or change a letter on the loom.
+pub fn Round.can_carry_to(self, side: Side) -> Bool {
+  search = @carried_search(side)
+  @stripes(side)
+    .any(stripe => search[stripe.position] is some(letter) and @letter(stripe) != letter)
+}
 
 pub fn Round.carry_to(edit self, side: Side) {
   search = @carried_search(side)

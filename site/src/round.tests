@@ -59,6 +59,7 @@ test "solid squares carry letters to the other word, and replace those carried b
   round.carry_to(:down)
   expect on_loom(round) == "spool loo_" and not round.can_carry_to(:down)
   round.pick(:down, word("loom"))
+  expect not round.can_carry_to(:across)
   round.pick(:across, word("sheep"))
   round.carry_to(:down)
   expect on_loom(round) == "sheep pee_"

@@ -39,7 +39,12 @@ pub view WordList(side: Side) {
     >
       "Carry over"
     </button>
-    <div class="words" id="words-{side.name}">
+    // A new search starts at the top of its list.
+    <div
+      class="words"
+      id="words-{side.name}"
+      key={@line.search.map(letter => letter?.name else "_").join("")}
+    >
       for index, word in @candidates key capitals(word) {
         <button
           class="plain"

@@ -25,3 +25,11 @@ test "the keyboard picks a word, and puts it back" {
   tab.press("enter")
   expect boxes(tab, "Down") == "___R"
 }
+
+test "a new list starts at its top" {
+  tab = open_game()
+  top = tab.bounding_box("ABBEY").y
+  tab.click("YEAST")
+  tab.click("Scarf")
+  expect tab.bounding_box("ACACIA").y == top
+}
