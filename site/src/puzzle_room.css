@@ -2,8 +2,9 @@
   display: grid;
   grid-template:
     "brief lists cloth" auto
-    "loom lists cloth" 1fr / minmax(0, 1fr) 17rem var(--cloth-width);
-  gap: 0.9rem 2rem;
+    "loom lists cloth" auto
+    "actions lists cloth" 1fr / minmax(0, 1fr) 17rem var(--cloth-width);
+  gap: 0.7rem 2rem;
 }
 
 .brief { grid-area: brief; display: grid; gap: 0.15rem; }
@@ -16,7 +17,7 @@
 .verdict { display: grid; place-content: center; min-height: 3.1rem; margin: 0; padding-inline: 0.75rem; border-radius: var(--radius); font: 1.05rem/1.25 var(--font-heading); text-align: center; }
 .verdict.won { background: #1d5a3a; color: white; }
 
-.actions { display: grid; grid-template-columns: repeat(3, minmax(0, 1fr)); gap: 0.5rem; }
+.actions { grid-area: actions; align-self: start; display: grid; grid-template-columns: repeat(3, minmax(0, 1fr)); gap: 0.5rem; }
 .actions button { width: 100%; min-height: 2.6rem; }
 
 /* The lists are as tall as what's beside them, and scroll. */
@@ -26,10 +27,11 @@
 .caption { margin: 0.25rem 0 0; text-align: center; }
 
 @media (max-width: 1120px) {
-  .room { grid-template: "brief lists" auto "loom lists" auto "cloth cloth" auto / minmax(0, 32rem) 17rem; justify-content: center; }
+  .room { grid-template: "brief lists" auto "loom lists" auto "actions lists" auto "cloth cloth" auto / minmax(0, 32rem) 17rem; justify-content: center; }
   .cloth { justify-self: center; max-width: min(100%, var(--cloth-width)); margin-top: 1rem; }
 }
 
 @media (max-width: 700px) {
-  .room { grid-template: "brief" auto "loom" auto "lists" 17rem "cloth" auto / minmax(0, 28rem); }
+  .room { grid-template: "brief" auto "loom" auto "lists" 17rem "actions" auto "cloth" auto / minmax(0, 28rem); }
+  .brief h2 { font-size: 1.25rem; }
 }

@@ -11,17 +11,30 @@ import ./words { Pair, Side, read_pair }
 
 const example = read_pair("otter", "trout") else panic("not a pair")
 
+// At this width, puzzle_room.css puts the cloth below the loom.
+const narrow_window = "(max-width: 1120px)"
+
+fn weave_in_sight() {
+  game.weave()
+  if Window.matches_media(narrow_window) { Window.scroll_into_view("cloth") }
+}
+
+fn open_next() {
+  game.open_next()
+  Window.scroll_into_view("brief")
+}
+
 pub view PuzzleRoom() {
   <div class="room">
     <Brief/>
-    <form class="loom" on.submit={game.weave()}>
+    <form id="loom" class="loom" on.submit={weave_in_sight()}>
       <Board/>
       <Status/>
-      <Actions/>
     </form>
     <div class="lists">
       for side in Side.all { <WordList side={side}/> }
     </div>
+    <Actions/>
     <Cloth/>
   </div>
 }
@@ -29,7 +42,7 @@ pub view PuzzleRoom() {
 view Brief() {
   live puzzle = game.round.puzzle
 
-  <div class="brief">
+  <div id="brief" class="brief">
     <SwatchPicker/>
     <h2>"Which two words weave this swatch?"</h2>
     <p>"A square is solid where the letter across is the same as the letter down."</p>
@@ -58,25 +71,27 @@ view Actions() {
     <button type="button" disabled={@is_answer} on.click={game.take_hint()}>
       <Icon name={icons.lightbulb}/>"Hint"
     </button>
-    <button class.primary={not game.is_won} disabled={game.round.attempt() is none}>
+    <button form="loom" class.primary={not game.is_won} disabled={game.round.attempt() is none}>
       "Weave it"
     </button>
-    <button type="button" class.primary={game.is_won} on.click={game.open_next()}>
+    <button type="button" class.primary={game.is_won} on.click={open_next()}>
       if game.progress.solved.has(game.swatch) { "Next swatch" } else { "Skip" }
     </button>
   </div>
 }
 
 view Cloth() {
-  <aside class="cloth" aria-label="Your cloth">
+  <aside id="cloth" class="cloth" aria-label="Your cloth">
     <Keepsake pair={game.woven?.pair else example}/>
     <p class="caption muted">
       match game.woven {
         none => "Two words made this cloth. Yours will hang here."
         some(attempt)
           if attempt.verdict
-            == :wins => "The swatch is also woven by {other_answers(attempt.pair)}."
-        some(_) => "It isn’t the answer, but it’s yours to keep."
+            == :wins => "Solved! This swatch is also woven by {other_answers(attempt.pair)}."
+        some(attempt)
+          if attempt.verdict == :unlisted => "Only listed words win, but it’s yours to keep."
+        some(_) => "It isn’t an answer, but it’s yours to keep."
       }
     </p>
   </aside>

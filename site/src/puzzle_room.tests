@@ -1,5 +1,5 @@
 import test_tabs { BrowserTab, css }
-import ./playing { boxes, open_game, type_word }
+import ./playing { boxes, open_game, type_word, weave }
 
 with test_tabs
 
@@ -16,7 +16,7 @@ test "picking a pair that fits wins, and hangs up its cloth" {
   tab.click("Weave it")
   expect verdict(tab) == "A perfect match! BRIDE × BEER weaves this swatch."
   expect tab.name_of(css(".hanging")) == "The tartan of BRIDE × BEER"
-  expect tab.is_visible("The swatch is also woven by PLUME × PEEL.")
+  expect tab.is_visible("Solved! This swatch is also woven by PLUME × PEEL.")
 }
 
 test "a listed pair wins even without the revealed letter" {
@@ -52,6 +52,8 @@ test "words that aren't listed are woven, but don't win" {
   tab.click("Weave it")
   expect verdict(tab) == "The pattern fits, but BRINE isn’t in the lists."
   expect tab.name_of(css(".hanging")) == "The tartan of BRINE × BEER"
+  expect tab.is_visible("Only listed words win, but it’s yours to keep.")
+  expect tab.texts(css(".score")) == ["0 of 50 solved"]
 }
 
 test "one word's letters show faintly in the other, and Carry over searches for them" {
@@ -82,4 +84,14 @@ test "a hint puts back a wrong word and outlasts Clear, and hints stop at an ans
   expect boxes(tab, "Across") == "B____" and tab.count(css(".revealed")) == 2
   for _ in 0..7 { tab.click("Hint") }
   expect (boxes(tab, "Across"), boxes(tab, "Down")) == ("BRIDE", "BEER") and tab.is_disabled("Hint")
+}
+
+test "on a phone, weaving shows the cloth, and Next swatch goes back up to the loom" {
+  tab = open_game()
+  tab.resize(360, 740)
+  weave(tab, "BRIDE", "BEER")
+  cloth = tab.bounding_box(css(".hanging"))
+  expect cloth.y >= 0.0 and cloth.y + cloth.height <= 740.0
+  tab.click("Next swatch")
+  expect 0.0 <= tab.bounding_box(css("#swatch")).y <= 400.0
 }

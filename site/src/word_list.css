@@ -4,7 +4,7 @@ header { display: flex; align-items: center; justify-content: space-between; pad
 h3 { margin: 0; }
 
 .carry { align-self: stretch; margin: 0 0.5rem 0.5rem; }
-.carry:enabled { border-color: var(--gold); color: var(--gold); }
+.carry:enabled { background: #f0c24b; color: #3a2700; }
 
 .words { flex: 1; border-top: 1px dashed var(--border); overflow-y: auto; padding: 0.25rem; scrollbar-width: thin; }
 .words p { padding: 0.45rem; }
