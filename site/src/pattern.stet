@@ -73,18 +73,52 @@ pub fn Pattern.is_made_by(self, across: [Letter], down: [Letter]) -> Bool {
 pub fn Pattern.answers(self, listed: [Word]) -> List<Pair> {
   claim every pair: Pair { result.has(pair) == is_answer(pair, self, listed) }
 
-  downs = listed.filter(word => word.size == @squares.size)
+  downs = listed.filter(word => @could_be_down(word))
   var found = List<Pair>()
   for i, across in listed {
     invariant every pair: Pair {
       found.has(pair) == (listed[..i].has(pair.across) and is_answer(pair, self, listed))
     }
 
-    if across.size != @columns { continue }
+    if not @could_be_across(across) { continue }
     found.append(@answers_with(across, downs))
   }
 
   found
+}
+
+// Two solid squares in a row need the same letter twice in the word across. Ruling out the words
+// that lack it, before they're paired, is what makes a new swatch appear at once.
+fn Pattern.could_be_across(self, word: [Letter]) -> Bool {
+  claim every down: Word { result or not reproduces(word, down, self) }
+
+  if word.size != @columns { return false }
+  for row in 0..@squares.size {
+    for column in 0..@columns {
+      if not @is_solid(column, row) { continue }
+      for earlier in 0..column {
+        if @is_solid(earlier, row) and word[earlier] != word[column] { return false }
+      }
+    }
+  }
+
+  true
+}
+
+fn Pattern.could_be_down(self, word: [Letter]) -> Bool {
+  claim every across: Word { result or not reproduces(across, word, self) }
+
+  if word.size != @squares.size { return false }
+  for row in 0..@squares.size {
+    for column in 0..@columns {
+      if not @is_solid(column, row) { continue }
+      for earlier in 0..row {
+        if @is_solid(column, earlier) and word[earlier] != word[row] { return false }
+      }
+    }
+  }
+
+  true
 }
 
 fn Pattern.answers_with(self, across: Word, downs: [Word]) -> List<Pair> {
