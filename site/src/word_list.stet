@@ -1,5 +1,6 @@
 // The vocabulary for one side, narrowed by the letters that have been typed there.
 import icons { Icon }
+import widgets/list_keys
 import ./game
 import ./vocabulary
 import ./words { Side, capitals }
@@ -11,8 +12,12 @@ pub view WordList(side: Side) {
   live chosen = @candidates.find_where(word => word == @line.word())
 
   // The Tab key stops at one word, and the arrows go on to the others.
-  fn move_focus(index: Int) {
-    if 0 <= index < @candidates.size { Window.focus_match("#words-{side.name} button", index) }
+  fn press(index: Size, event: KeyEvent) {
+    move = list_keys.move_for(event.key, :column) else return
+    event.prevent_default()
+    if list_keys.item_after(move, index, @candidates.size, :stop, _ => true) is some(next) {
+      Window.focus_match("#words-{side.name} button", next)
+    }
   }
 
   <section class="word-list" aria-label="Words {side.name}">
@@ -51,8 +56,7 @@ pub view WordList(side: Side) {
           aria-pressed={@chosen == index}
           tabindex={if index == (@chosen else 0) { 0 } else { -1 }}
           on.click={game.pick(side, word)}
-          on.keydown.up.prevent={move_focus(index - 1)}
-          on.keydown.down.prevent={move_focus(index + 1)}
+          on.keydown={press(index, event)}
         >
           {capitals(word)}
         </button>

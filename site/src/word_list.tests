@@ -24,6 +24,8 @@ test "the keyboard picks a word, and puts it back" {
   expect tab.texts(css(".words [aria-pressed=true]")) == ["BEER"]
   tab.press("enter")
   expect boxes(tab, "Down") == "___R"
+  tab.press("end")
+  expect tab.is_focused("YEAR")
 }
 
 test "a new list starts at its top" {
