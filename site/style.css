@@ -7,7 +7,8 @@
   --radius: 6px;
   --linen: light-dark(#f6f0e4, #1d1916);
   --gold: light-dark(#94660a, #e5b94e);
-  --secondary: light-dark(#e9dfca, #38312b);
+  --secondary: light-dark(#eee4cf, #38312b);
+  --accent: light-dark(#f1e1bd, #3d352e);
   --cloth-width: clamp(300px, 65svh - 7rem, 380px);
 }
 
