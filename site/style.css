@@ -9,6 +9,7 @@
   --gold: light-dark(#94660a, #e5b94e);
   --secondary: light-dark(#eee4cf, #38312b);
   --accent: light-dark(#f1e1bd, #3d352e);
+  --input: light-dark(#857a6b, #948a7e);
   --cloth-width: clamp(300px, 65svh - 7rem, 380px);
 }
 
