@@ -27,4 +27,8 @@ pub fn Chest.keep(edit self, cloth: Cloth) {
   @cloths.insert(0, newest)
 }
 
-pub fn Chest.remove(edit self, pair: Pair) { @cloths.retain(cloth => cloth.pair != pair) }
+pub fn Chest.remove(edit self, pair: Pair) {
+  claim every cloth in old @cloths { @cloths.has(cloth) == (cloth.pair != pair) }
+
+  @cloths.retain(cloth => cloth.pair != pair)
+}

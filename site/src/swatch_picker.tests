@@ -13,6 +13,8 @@ test "a win is counted once, leads on to a fresh swatch, and outlasts a reload" 
   tab.click("Next swatch")
   expect (boxes(tab, "Across"), boxes(tab, "Down")) == ("____R", "____")
   expect tab.address() == "/?size=ribbon&swatch=2"
+  expect tab.is_visible("Two words made this cloth. Yours will hang here.")
+  expect tab.texts(css("option"))[..3] == ["No. 1 ✓", "No. 2", "No. 3"]
   tab.visit("/")
   expect tab.value("Swatch") == "2" and tab.texts(css(".score")) == ["1 of 50 solved"]
 }
@@ -21,6 +23,8 @@ test "another size has its own swatches, and pressing the same size loses nothin
   tab = open_game()
   tab.click("Scarf")
   expect (boxes(tab, "Across"), boxes(tab, "Down")) == ("______", "Q____")
+  expect tab.texts(css(".clue"))
+    == ["4 listed pairs make this pattern. ★ Down letter 1 is Q in 1 of them."]
   tab.click("QUILL")
   tab.click("Scarf")
   expect boxes(tab, "Down") == "QUILL"
