@@ -10,6 +10,7 @@
   --secondary: light-dark(#eee4cf, #38312b);
   --accent: light-dark(#f1e1bd, #3d352e);
   --input: light-dark(#857a6b, #948a7e);
+  --success-mark: light-dark(#1d7a45, #4cc27a);
   --cloth-width: clamp(300px, 65svh - 7rem, 380px);
 }
 
@@ -22,6 +23,13 @@ h3 { font-size: 1.15rem; }
 
 .page { max-width: 1280px; margin-inline: auto; padding: 0 clamp(0.75rem, 2.5vw, 2rem) 1rem; }
 
-.masthead { display: flex; flex-wrap: wrap; align-items: center; gap: 0.25rem 1.5rem; padding-block: 0.9rem 1.1rem; }
+.masthead {
+  display: flex;
+  flex-wrap: wrap;
+  align-items: center;
+  gap: 0.25rem 1.5rem;
+  padding-block: 0.9rem 1.1rem;
+}
+
 .masthead > * { margin-block: 0; }
 .masthead h1 { flex: 1; font-size: clamp(1.45rem, 3vw, 2rem); white-space: nowrap; }

@@ -7,7 +7,8 @@ pub fn next_step(round: Round) -> Text {
   for side in Side.all {
     (one, other) = round.clash(side) else continue
     rule = if round.letter(one) == round.letter(other) { "differ" } else { "be the same" }
-    return "The solid squares say that {side.name} letters {one.position + 1} and {other.position + 1} must {rule}."
+    letters = "{side.name} letters {one.position + 1} and {other.position + 1}"
+    return "The solid squares say that {letters} must {rule}."
   }
 
   if round.count([:missed, :stray]) > 0 { return flaws(round) }
@@ -28,7 +29,8 @@ pub fn explain(verdict: Verdict, round: Round, attempt: Pair, listed: [Word]) ->
     :unlisted => {
       unlisted = [attempt.across, attempt.down].filter(word => not listed.has(word))
       verb = if unlisted.size == 1 { "isn’t" } else { "aren’t" }
-      "The pattern fits, but {unlisted.map(word => capitals(word)).join(" and ")} {verb} in the lists."
+      names = unlisted.map(word => capitals(word)).join(" and ")
+      "The pattern fits, but {names} {verb} in the lists."
     }
   }
 }

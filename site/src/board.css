@@ -1,7 +1,19 @@
 /* The board shrinks in a short window, to keep the buttons in sight. */
-.board { align-self: center; width: min(100%, max(23rem, 112dvh - 24rem)); --box: clamp(2rem, 8.5vw, 2.75rem); display: grid; grid-template: ". across" var(--box) "down swatch" auto / var(--box) minmax(0, 1fr); gap: 3px; }
+.board {
+  align-self: center;
+  width: min(100%, max(23rem, 112dvh - 24rem));
+  --box: clamp(2rem, 8.5vw, 2.75rem);
+  display: grid;
+  grid-template: ". across" var(--box) "down swatch" auto / var(--box) minmax(0, 1fr);
+  gap: 3px;
+}
 
-canvas { grid-area: swatch; display: block; width: 100%; filter: drop-shadow(0 2px 2px rgb(40 20 0 / 0.35)); }
+canvas {
+  grid-area: swatch;
+  display: block;
+  width: 100%;
+  filter: drop-shadow(0 2px 2px rgb(40 20 0 / 0.35));
+}
 
 .boxes { display: flex; }
 .side-across { grid-area: across; }

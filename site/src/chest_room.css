@@ -1,7 +1,21 @@
 section { outline: none; }
 
-.samples { display: grid; grid-template-columns: repeat(auto-fill, minmax(min(13rem, 40vw), 1fr)); align-items: start; gap: 1.5rem 19px; }
-.sample { display: grid; grid-template-columns: minmax(0, 1fr); width: 100%; padding: 0; text-align: center; overflow-wrap: anywhere; }
+.samples {
+  display: grid;
+  grid-template-columns: repeat(auto-fill, minmax(min(13rem, 40vw), 1fr));
+  align-items: start;
+  gap: 1.5rem 19px;
+}
+
+.sample {
+  display: grid;
+  grid-template-columns: minmax(0, 1fr);
+  width: 100%;
+  padding: 0;
+  text-align: center;
+  overflow-wrap: anywhere;
+}
+
 .sample b { margin-top: 0.4rem; font-family: var(--font-heading); letter-spacing: 0.06em; }
 .sample small { color: var(--gold); }
 
@@ -16,5 +30,10 @@ section { outline: none; }
 
 .sample:hover canvas { rotate: -1.5deg; }
 
-.unfolded { --cloth-width: clamp(260px, 42vh, 380px); width: fit-content; background: var(--linen); }
+.unfolded {
+  --cloth-width: clamp(260px, 42vh, 380px);
+  width: fit-content;
+  background: var(--linen);
+}
+
 .choices { display: flex; justify-content: space-between; margin-top: 0.75rem; }

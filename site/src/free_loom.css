@@ -1,4 +1,10 @@
-.free-loom { display: grid; grid-template: auto 1fr / minmax(0, 1fr) var(--cloth-width); gap: 1.5rem 4rem; align-items: start; }
+.free-loom {
+  display: grid;
+  grid-template: auto 1fr / minmax(0, 1fr) var(--cloth-width);
+  gap: 1.5rem 4rem;
+  align-items: start;
+}
+
 .cloth { grid-row: span 2; justify-self: center; max-width: 100%; }
 
 form { display: flex; flex-flow: row wrap; align-items: end; gap: 0.75rem; }
@@ -6,9 +12,28 @@ label { flex: 1 1 8rem; }
 input { width: 100%; height: 3rem; font: 1.3rem var(--font-heading); }
 form button { align-self: end; height: 3rem; padding-inline: 2rem; }
 
-.yarns { display: grid; grid-template-columns: repeat(auto-fill, minmax(4.6rem, 1fr)); gap: 0.4rem; margin: 0; padding: 0; list-style: none; }
-.yarns li { display: grid; justify-items: center; margin: 0; padding: 0.6rem 0 0.4rem; border-radius: var(--radius); line-height: 1.3; }
-.yarns .used { background: var(--card); box-shadow: 0 0 0 1px var(--gold), 0 2px 6px rgb(0 0 0 / 0.12); }
+.yarns {
+  display: grid;
+  grid-template-columns: repeat(auto-fill, minmax(4.6rem, 1fr));
+  gap: 0.4rem;
+  margin: 0;
+  padding: 0;
+  list-style: none;
+}
+
+.yarns li {
+  display: grid;
+  justify-items: center;
+  margin: 0;
+  padding: 0.6rem 0 0.4rem;
+  border-radius: var(--radius);
+  line-height: 1.3;
+}
+
+.yarns .used {
+  background: var(--card);
+  box-shadow: 0 0 0 1px var(--gold), 0 2px 6px rgb(0 0 0 / 0.12);
+}
 
 .spool {
   width: 1.7rem;

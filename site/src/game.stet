@@ -5,11 +5,11 @@ import ./chest { Cloth }
 import ./chest_room
 import ./letters { Letter }
 import ./pattern { Verdict }
+import ./progress { Progress }
 import ./puzzle { Stripe }
 import ./round { Round }
 import ./sharing
 import ./swatches { Level, Swatch }
-import ./progress { Progress }
 import ./vocabulary
 import ./words { Pair, Side, Word }
 

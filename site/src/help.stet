@@ -38,11 +38,13 @@ pub view Help() {
         </li>
         <li>
           <b>"Pick a word. "</b>
-          "Its letters show faintly in the other word’s boxes, and Carry over searches for them. A red cross marks a square that’s wrong."
+          "Its letters show faintly in the other word’s boxes, and Carry over searches for them. "
+          "A red cross marks a square that’s wrong."
         </li>
         <li>
           <b>"Weave it. "</b>
-          "Any listed pair that makes the pattern wins, even without the ★ letter. Right or wrong, the cloth goes in your chest."
+          "Any listed pair that makes the pattern wins, even without the ★ letter. "
+          "Right or wrong, the cloth goes in your chest."
         </li>
       </ol>
       <button class="primary" on.click={@is_open = false}>"Got it"</button>

@@ -1,16 +1,48 @@
-.word-list { display: flex; flex-direction: column; min-height: 0; overflow: hidden; border: 1px solid var(--border); border-radius: var(--radius); background: var(--card); }
+.word-list {
+  display: flex;
+  flex-direction: column;
+  min-height: 0;
+  overflow: hidden;
+  border: 1px solid var(--border);
+  border-radius: var(--radius);
+  background: var(--card);
+}
 
-header { display: flex; align-items: center; justify-content: space-between; padding: 0.5rem 0.4rem 0.4rem 0.7rem; }
+header {
+  display: flex;
+  align-items: center;
+  justify-content: space-between;
+  padding: 0.5rem 0.4rem 0.4rem 0.7rem;
+}
+
 h3 { margin: 0; }
 
 .carry { align-self: stretch; margin: 0 0.5rem 0.5rem; }
 .carry:enabled { background: #f0c24b; color: #3a2700; }
 
-.words { flex: 1; border-top: 1px dashed var(--border); overflow-y: auto; padding: 0.25rem; scrollbar-width: thin; }
+.words {
+  flex: 1;
+  border-top: 1px dashed var(--border);
+  overflow-y: auto;
+  padding: 0.25rem;
+  scrollbar-width: thin;
+}
+
 .words p { padding: 0.45rem; }
 
 /* The letters line up, so that the eye can run down one position. */
-.words button { display: block; width: 100%; min-height: 0; padding: 0.3rem 0.45rem; border-radius: 4px; outline-offset: -2px; font: 0.92rem/1.25 ui-monospace, Menlo, Consolas, monospace; letter-spacing: 0.16em; text-align: start; }
+.words button {
+  display: block;
+  width: 100%;
+  min-height: 0;
+  padding: 0.3rem 0.45rem;
+  border-radius: 4px;
+  outline-offset: -2px;
+  font: 0.92rem/1.25 ui-monospace, Menlo, Consolas, monospace;
+  letter-spacing: 0.16em;
+  text-align: start;
+}
+
 .words button:hover { background: var(--linen); }
 .words button[aria-pressed="true"] { background: var(--primary); color: var(--primary-foreground); }
 
