@@ -7,10 +7,8 @@
   --radius: 6px;
   --linen: light-dark(#f6f0e4, #1d1916);
   --gold: light-dark(#94660a, #e5b94e);
-  --secondary: light-dark(#eee4cf, #38312b);
-  --accent: light-dark(#f1e1bd, #3d352e);
-  --input: light-dark(#857a6b, #948a7e);
-  --success-mark: light-dark(#1d7a45, #4cc27a);
+  --secondary: light-dark(#f0e6d1, #302a25);
+  --accent: light-dark(#f7e7c1, #3a332c);
   --cloth-width: clamp(300px, 65svh - 7rem, 380px);
 }
 
