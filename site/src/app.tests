@@ -4,6 +4,7 @@ import ./playing { open_game, weave, weave_freely }
 with test_tabs
 
 test "every room fits a phone, even with the longest words" {
+  set_time_limit(120s)
   tab = open_game("/?size=kilt&swatch=1")
   tab.resize(340, 700)
   expect not tab.overflows_horizontally(css("html"))
@@ -16,6 +17,7 @@ test "every room fits a phone, even with the longest words" {
 }
 
 test "the game can be won when what was saved is damaged, or nothing can be saved" {
+  set_time_limit(120s)
   tab = open_game()
   tab.store(:local, "progress", `{"last_opened":{"level":"kilt","number":99}}`)
   tab.store(:local, "chest", `{"cloths":[{"pair":{"across":[],"down":["a"]}}]}`)

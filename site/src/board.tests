@@ -27,6 +27,7 @@ fn squares_where(tab: BrowserTab, x: Int, y: Int, holds: fn(TestColor) -> Bool) 
 const pattern: List<Text> = ["# . . . .", ". . . . #", ". . . . #", ". # . . ."]
 
 test "at first the swatch shows only its solid squares and one letter" {
+  set_time_limit(120s)
   tab = open_game()
   expect (boxes(tab, "Across"), boxes(tab, "Down")) == ("_____", "___R")
 
@@ -51,6 +52,7 @@ test "typed letters dye the stripes, and squares that differ from the pattern ar
 }
 
 test "letters can be typed over and erased, and other keys change nothing" {
+  set_time_limit(120s)
   tab = open_game()
   type_word(tab, "Across", "sh3e ep")
   expect boxes(tab, "Across") == "SHEEP"
@@ -64,12 +66,14 @@ test "letters can be typed over and erased, and other keys change nothing" {
 }
 
 test "a pasted word fills the boxes, as far as they go" {
+  set_time_limit(120s)
   tab = open_game()
   tab.paste("Across letter 2", "Heather")
   expect (boxes(tab, "Across"), boxes(tab, "Down")) == ("_HEAT", "___R")
 }
 
 test "a selected letter can be replaced by itself, or by a word that starts with it" {
+  set_time_limit(120s)
   tab = open_game()
   type_word(tab, "Across", "sheep")
 

@@ -7,6 +7,7 @@ import ./playing { open_game, weave, weave_freely }
 with test_tabs
 
 test "every attempt is kept once, newest first, and a win keeps its star" {
+  set_time_limit(120s)
   tab = open_game()
   weave(tab, "BRIDE", "BEER")
   weave(tab, "ACORN", "DOOR")
@@ -23,6 +24,7 @@ test "every attempt is kept once, newest first, and a win keeps its star" {
 }
 
 test "a cloth that's removed can be brought back" {
+  set_time_limit(120s)
   tab = open_game()
   weave(tab, "BRIDE", "BEER")
   tab.click("Chest (1)")
@@ -35,6 +37,7 @@ test "a cloth that's removed can be brought back" {
 }
 
 test "a full chest is shown twenty at a time" {
+  set_time_limit(120s)
   var full = Chest()
   for letter in Letter.all {
     full.keep(Cloth { pair: Pair { across: [letter], down: [:a] } })

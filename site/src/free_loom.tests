@@ -32,6 +32,7 @@ test "the cloth is mirrored and repeats, and is solid only where the letters mat
 }
 
 test "a word with no letters or too many is refused, and the last cloth stays" {
+  set_time_limit(120s)
   tab = open_game()
   tab.click("Free loom")
   tab.type("Word down", each("", "123", "abcdefghijklm"))

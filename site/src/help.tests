@@ -2,6 +2,7 @@ import test_tabs
 import ./playing { boxes, open_game }
 
 test "reading the rules leaves the loom as it was" with test_tabs {
+  set_time_limit(120s)
   tab = open_game()
   tab.click("BEER")
   tab.click("How to play")

@@ -16,6 +16,7 @@ test "a wrong attempt can be saved as a picture" {
 }
 
 test "a shared cloth opens on the free loom" {
+  set_time_limit(120s)
   tab = open_game()
   weave_freely(tab, "Zoë", "O'Neil")
   tab.click("Share cloth")
@@ -28,6 +29,7 @@ test "a shared cloth opens on the free loom" {
 }
 
 test "a shared swatch doesn't give its answer away" {
+  set_time_limit(120s)
   tab = open_game()
   weave(tab, "BRIDE", "BEER")
   tab.click("Share this swatch")

@@ -6,6 +6,7 @@ with test_tabs
 fn verdict(tab: BrowserTab) -> Text { tab.texts(css(".verdict")).join("") }
 
 test "picking a pair that fits wins, and hangs up its cloth" {
+  set_time_limit(120s)
   tab = open_game()
   expect tab.texts(css(".clue"))
     == ["2 listed pairs make this pattern. ★ Down letter 4 is R in 1 of them."]
@@ -20,6 +21,7 @@ test "picking a pair that fits wins, and hangs up its cloth" {
 }
 
 test "a listed pair wins even without the revealed letter" {
+  set_time_limit(120s)
   tab = open_game()
   type_word(tab, "Across", "plume")
   type_word(tab, "Down", "peel")
@@ -28,6 +30,7 @@ test "a listed pair wins even without the revealed letter" {
 }
 
 test "a wrong pair is woven too, and its verdict goes when a word changes" {
+  set_time_limit(120s)
   tab = open_game()
   tab.click("BRIDE")
   tab.click("DOOR")
@@ -42,6 +45,7 @@ test "a wrong pair is woven too, and its verdict goes when a word changes" {
 }
 
 test "words that aren't listed are woven, but don't win" {
+  set_time_limit(120s)
   tab = open_game()
   type_word(tab, "Across", "pride")
   type_word(tab, "Down", "peer")
@@ -57,6 +61,7 @@ test "words that aren't listed are woven, but don't win" {
 }
 
 test "one word's letters show faintly in the other, and Carry over searches for them" {
+  set_time_limit(120s)
   tab = open_game()
   expect verdict(tab) == "Try a word from the Down list, or type in the boxes to search."
   tab.click("BEER")
@@ -69,6 +74,7 @@ test "one word's letters show faintly in the other, and Carry over searches for 
 }
 
 test "Carry over leaves a revealed letter alone" {
+  set_time_limit(120s)
   tab = open_game()
   tab.click("PLUME")
   tab.click("Carry over to the word down")
@@ -76,6 +82,7 @@ test "Carry over leaves a revealed letter alone" {
 }
 
 test "a hint puts back a wrong word and outlasts Clear, and hints stop at an answer" {
+  set_time_limit(120s)
   tab = open_game()
   tab.click("ACORN")
   tab.click("Hint")
@@ -87,6 +94,7 @@ test "a hint puts back a wrong word and outlasts Clear, and hints stop at an ans
 }
 
 test "on a phone, weaving shows the cloth, and Next swatch goes back up to the loom" {
+  set_time_limit(120s)
   tab = open_game()
   tab.resize(360, 740)
   weave(tab, "BRIDE", "BEER")

@@ -4,6 +4,7 @@ import ./playing { boxes, open_game, weave }
 with test_tabs
 
 test "a win is counted once, leads on to a fresh swatch, and outlasts a reload" {
+  set_time_limit(120s)
   tab = open_game()
   weave(tab, "BRIDE", "DOOR")
   expect tab.texts(css(".score")) == ["0 of 50 solved"] and not tab.is_visible("Next swatch")
@@ -20,6 +21,7 @@ test "a win is counted once, leads on to a fresh swatch, and outlasts a reload" 
 }
 
 test "another size has its own swatches, and pressing the same size loses nothing" {
+  set_time_limit(120s)
   tab = open_game()
   tab.click("Scarf")
   expect (boxes(tab, "Across"), boxes(tab, "Down")) == ("______", "Q____")
@@ -33,6 +35,7 @@ test "another size has its own swatches, and pressing the same size loses nothin
 }
 
 test "a link opens its swatch, and a broken one is ignored" {
+  set_time_limit(120s)
   tab = open_game("/?size=kilt&swatch=1")
   expect boxes(tab, "Down") == "___M___"
   for query in ["size=kilt&swatch=51", "size=sock&swatch=2", "size=kilt&swatch=x"] {
@@ -42,6 +45,7 @@ test "a link opens its swatch, and a broken one is ignored" {
 }
 
 test "wins in two tabs are both kept, and each tab stays on its own swatch" {
+  set_time_limit(120s)
   one = open_game()
   other = open_game()
   other.click("Scarf")

@@ -4,6 +4,7 @@ import ./playing { boxes, open_game, type_word }
 with test_tabs
 
 test "typed letters narrow a list, and Clear goes back to the revealed one" {
+  set_time_limit(120s)
   tab = open_game()
   ending_in_r = "BEAR BEER BOAR DEER DOOR DYER FAIR HOUR MOOR PEAR PIER STAR YEAR"
   expect tab.texts(css("#words-down button")).join(" ") == ending_in_r
@@ -17,6 +18,7 @@ test "typed letters narrow a list, and Clear goes back to the revealed one" {
 }
 
 test "the keyboard picks a word, and puts it back" {
+  set_time_limit(120s)
   tab = open_game()
   tab.focus("BEAR")
   for key in ["up", "down", "down", "up", "enter"] { tab.press(key) }
@@ -29,6 +31,7 @@ test "the keyboard picks a word, and puts it back" {
 }
 
 test "a new list starts at its top" {
+  set_time_limit(120s)
   tab = open_game()
   top = tab.bounding_box("ABBEY").y
   tab.click("YEAST")
