@@ -7,8 +7,8 @@
   --radius: 6px;
   --linen: light-dark(#f6f0e4, #1d1916);
   --gold: light-dark(#94660a, #e5b94e);
-  --secondary: light-dark(#f0e6d1, #302a25);
-  --accent: light-dark(#f7e7c1, #3a332c);
+  --secondary: light-dark(#f1e7d2, #302a25);
+  --accent: light-dark(#f7e7c1, #352f29);
   --cloth-width: clamp(300px, 65svh - 7rem, 380px);
 }
 
