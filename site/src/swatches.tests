@@ -56,3 +56,20 @@ test "a number always gives the same swatch" {
     Level.all.map(level => Swatch { level, number: 1 }.puzzle().answers_with_clue()[0].title())
   expect firsts == ["BRIDE × BEER", "SCROLL × QUILL", "PILGRIM × TAILOR", "SQUIRREL × CRUMBLE"]
 }
+
+// Each line has a swatch's name, its revealed letter and the answer that its hints spell out, which
+// also fixes its pattern. If this test fails, mend the code and leave the file alone.
+const dealt: Str = embed "swatches_dealt.txt"
+
+fn summary(swatch: Swatch) -> Text {
+  puzzle = swatch.puzzle()
+  clue = "{puzzle.clue.stripe.title()} is {puzzle.clue.letter.capital()}"
+  "{swatch.level.name} {swatch.number}: {clue}, {puzzle.answers_with_clue()[0].title()}"
+}
+
+test "all 200 swatches are the ones that were first dealt" {
+  set_time_limit(120s)
+  lines = dealt.lines()
+  expect lines.size == 200 and all_swatches.size == 200
+  for i, swatch in all_swatches { expect summary(swatch) == lines[i] }
+}
