@@ -1,5 +1,5 @@
 import test_tabs { BrowserTab, TestColor, css }
-import ./pixels { dyes_at, pixel_at }
+import ./pixels { Canvas }
 import ./playing { boxes, open_game, type_word }
 
 with test_tabs
@@ -17,11 +17,8 @@ fn squares(read: fn(Int, Int) -> Text) -> List<Text> {
 }
 
 fn squares_where(tab: BrowserTab, x: Int, y: Int, holds: fn(TestColor) -> Bool) -> List<Text> {
-  squares((left, top) => if holds(pixel_at(tab, css("#swatch"), left + x, top + y)) {
-    "#"
-  } else {
-    "."
-  })
+  swatch = Canvas(tab, "#swatch")
+  squares((left, top) => if holds(swatch.pixel_at(left + x, top + y)) { "#" } else { "." })
 }
 
 const pattern: List<Text> = ["# . . . .", ". . . . #", ". . . . #", ". # . . ."]
@@ -42,7 +39,7 @@ test "typed letters dye the stripes, and squares that differ from the pattern ar
   tab = open_game()
   type_word(tab, "Across", "bride")
   type_word(tab, "Down", "bead")
-  expect squares((left, top) => dyes_at(tab, css("#swatch"), left + 48, top + 24, 6))
+  expect squares((left, top) => Canvas(tab, "#swatch").dyes_at(left + 48, top + 24, 6))
     == ["b br bi bd be", "be er ei de e", "ab ar ai ad ae", "bd dr di d de"]
   expect squares_where(tab, 60, 60, pixel => (pixel.r, pixel.g, pixel.b) == (200, 16, 32))
     == [". . . . .", ". . . . .", ". . . . #", ". # . # ."]

@@ -1,7 +1,7 @@
 import json
 import test_tabs { css }
 import ./letters { Letter }
-import ./pixels { dyes_at }
+import ./pixels { Canvas }
 import ./playing { open_game, weave, weave_freely }
 
 with test_tabs
@@ -19,7 +19,7 @@ test "every attempt is kept once, newest first, and a win keeps its star" {
   expect tab.texts(css(".sample small")) == ["★ Solved Ribbon No. 1"]
 
   // The first letters cross in the middle of a sample.
-  middles = [1, 2, 3].map(n => dyes_at(tab, css(".sample:nth-child({n}) canvas"), 224, 228, 2))
+  middles = [1, 2, 3].map(n => Canvas(tab, ".sample:nth-child({n}) canvas").dyes_at(224, 228, 2))
   expect middles == ["b", "a", "ad"]
 }
 

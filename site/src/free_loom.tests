@@ -1,12 +1,12 @@
 import test_tabs { BrowserTab, css, wait }
 import ./playing { open_game }
-import ./pixels { dyes_at }
+import ./pixels { Canvas }
 
 with test_tabs
 
 // `x` and `y` count threads from the middle of the cloth.
 fn cloth_at(tab: BrowserTab, x: Int, y: Int) -> Text {
-  dyes_at(tab, css(".hanging"), 380 + 4 * x, 538 + 4 * y, 4)
+  Canvas(tab, ".hanging").dyes_at(380 + 4 * x, 538 + 4 * y, 4)
 }
 
 test "the cloth is mirrored and repeats, and is solid only where the letters match" {

@@ -1,31 +1,43 @@
 // Reads yarn back from a canvas.
-import test_tabs { BrowserTab, TestColor }
-import ./letters { Letter }
+import test_tabs { BrowserTab, TestColor, css }
+import ./letters { Color, Letter }
 
-// The letter whose dye is nearest to a pixel, which has been shaded a little.
-fn nearest_letter(pixel: TestColor) -> Text {
-  nearest = Letter.all.min_by(letter => {
-    dye = letter.dye
+pub data Yarn { name: Text, color: Color }
+
+pub const dyed_yarns: List<Yarn> =
+  Letter.all.map(letter => Yarn { name: letter.name, color: letter.dye })
+
+// The yarn that's nearest to a pixel, which has been shaded a little.
+pub fn nearest_yarn(pixel: TestColor, yarns: [Yarn]) -> Text {
+  nearest = yarns.min_by(yarn => {
+    dye = yarn.color
     (pixel.r - dye.red).abs() + (pixel.g - dye.green).abs() + (pixel.b - dye.blue).abs()
   })
 
-  nearest?.name else panic("no letters")
+  nearest?.name else panic("no yarns")
+}
+
+// A canvas is measured just once, since each question to the browser takes time.
+pub type Canvas { tab: BrowserTab, target: Text, scale: F64 }
+
+pub fn Canvas.new(tab: BrowserTab, selector: Str) -> Canvas {
+  target = css(selector)
+  own_width = (tab.attribute(target, "width") else "").to_float() else panic("no width")
+  Canvas { tab, target, scale: tab.bounding_box(target).width / own_width }
 }
 
 // `x` and `y` are in the canvas's own pixels, whatever size it's shown at.
-pub fn pixel_at(tab: BrowserTab, canvas: Str, x: Int, y: Int) -> TestColor {
-  own_width = (tab.attribute(canvas, "width") else "").to_float() else panic("no width")
-  scale = tab.bounding_box(canvas).width / own_width
-  tab.color_at(canvas, F64(x) * scale, F64(y) * scale)
+pub fn Canvas.pixel_at(self, x: Int, y: Int) -> TestColor {
+  @tab.color_at(@target, F64(x) * @scale, F64(y) * @scale)
 }
 
-// The letters whose dyes show in four threads side by side, in alphabetical order. That's one for a
-// solid square, and two for a speckled one.
-pub fn dyes_at(tab: BrowserTab, canvas: Str, x: Int, y: Int, gauge: Int) -> Text {
+// The yarns that show in four threads side by side, in alphabetical order. That's one for a solid
+// square, and two for a speckled one.
+pub fn Canvas.dyes_at(self, x: Int, y: Int, gauge: Int, yarns: [Yarn] = dyed_yarns) -> Text {
   var seen = List<Text>()
   for thread in 0..4 {
-    letter = nearest_letter(pixel_at(tab, canvas, x + thread * gauge + gauge / 2, y + gauge / 2))
-    if not seen.has(letter) { seen.push(letter) }
+    yarn = nearest_yarn(@pixel_at(x + thread * gauge + gauge / 2, y + gauge / 2), yarns)
+    if not seen.has(yarn) { seen.push(yarn) }
   }
 
   seen.sorted().join("")

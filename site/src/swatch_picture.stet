@@ -25,6 +25,10 @@ claim every letter: Letter {
   are_distinct(letter.dye, undyed_warp) and are_distinct(letter.dye, undyed_weft)
 }
 
+// Before any letter is known, a solid square stands out, and the others are speckled.
+claim are_distinct(undyed_warp, undyed_weft)
+claim are_distinct(undyed_solid, undyed_warp) and are_distinct(undyed_solid, undyed_weft)
+
 pub fn canvas_size(round: Round, side: Side) -> Int {
   round.puzzle.pattern.length(side) * square + 2 * margin
 }
