@@ -32,13 +32,47 @@ pub proof fn looks_solid_only_for_a_match(
   } else {
     are_distinct(fabric.color_at(x, y), fabric.color_at(x + 2, y))
   }
+
+  // The blend is of just their two dyes.
+  claim every i in x..x + 4 { [across.dye, down.dye].has(fabric.color_at(i, y)) }
 }
 
 // Every stripe is wide enough to show the speckle, and can be cut in half to be mirrored.
 claim every letter: Letter { letter.threads >= twill_period and letter.threads % 2 == 0 }
 
+// How many threads lie between the middle of the cloth and the stripe of the letter at `position`.
+// The first and last stripes count for half, since their other halves are mirror images.
+pub spec fn stripe_start(word: [Letter], position: Int) -> Int {
+  claim result >= 0
+
+  if position <= 0 or position > word.size { return 0 }
+  whole = word[position - 1].threads
+  stripe_start(word, position - 1) + if 1 < position < word.size { whole } else { whole / 2 }
+}
+
+// From the middle outward, each letter has its stripe, in order, for as far as the threads go.
+pub spec fn spells(colors: [Color], word: [Letter], middle: Int) -> Bool {
+  every position in 0..word.size {
+    every thread in stripe_start(word, position)..stripe_start(word, position + 1) {
+      if middle + thread < colors.size { colors[middle + thread] == word[position].dye }
+    }
+  }
+}
+
+// The threads spell the word, are mirrored about their middle, and repeat. That fixes all of them.
+pub spec fn is_sett_of(colors: [Color], word: [Letter]) -> Bool {
+  middle = colors.size / 2
+  repeat = 2 * stripe_start(word, word.size)
+  spells(colors, word, middle)
+    and (every i in 0..middle { colors[middle - 1 - i] == colors[middle + i] })
+    and (every i in repeat..colors.size { colors[i] == colors[i - repeat] })
+}
+
 // A piece of the pair's tartan, whose first letters cross in its middle. The sizes are in threads.
 pub fn tartan(pair: Pair, width: Size, height: Size) -> Fabric {
+  claim result.warp.size == width and is_sett_of(result.warp, pair.across)
+  claim result.weft.size == height and is_sett_of(result.weft, pair.down)
+
   Fabric { warp: threads(pair.across, width), weft: threads(pair.down, height) }
 }
 
@@ -49,11 +83,23 @@ pub fn gauge_for(pair: Pair, pixels: Size) -> Int {
   (pixels / (2 * repeat)).clamp(2, 4)
 }
 
-fn threads(word: Word, count: Size) -> List<Color> { mirror_and_repeat(half_sett(word), count) }
+fn threads(word: Word, count: Size) -> List<Color> {
+  claim result.size == count and is_sett_of(result, word)
+
+  mirror_and_repeat(half_sett(word), count)
+}
 
 // A sett is one repeat of a tartan. It turns back on itself in the middle of its first and last
 // stripes, so this has only half the threads of those two.
 fn half_sett(word: Word) -> List<Color> {
+  claim result.size == stripe_start(word, word.size) and spells(result, word, 0)
+
+  // No letter is left out of the cloth, and no other yarn gets in.
+  claim every letter in word { result.has(letter.dye) }
+  claim every color in result {
+    any letter in word { color == letter.dye }
+  }
+
   var colors = List<Color>()
   for i, letter in word {
     is_pivot = i == 0 or i == word.size - 1
@@ -68,7 +114,7 @@ fn mirror_and_repeat(half: [Color], count: Size) -> List<Color> {
   claim result.size == count
 
   // From the middle of the cloth, the threads follow the word.
-  claim every i in 0..min(half.size, count / 2) { result[count / 2 + i] == half[i] }
+  claim every i in 0..min(half.size, count - count / 2) { result[count / 2 + i] == half[i] }
 
   // The cloth is mirrored about its middle.
   claim every i in 0..count / 2 { result[count / 2 - 1 - i] == result[count / 2 + i] }
