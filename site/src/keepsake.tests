@@ -1,5 +1,7 @@
 import test_tabs { becomes_true, css }
+import ./plain_cloth { PlainCloth }
 import ./playing { open_game, weave, weave_freely }
+import ./png_reader { read_png }
 
 with test_tabs
 
@@ -13,6 +15,24 @@ test "a wrong attempt can be saved as a picture" {
   expect file.name == "tartan-acorn-door.png"
   expect file.body[1..].starts_with("PNG")
   expect file.body.be32(16) == 1800 and file.body.be32(20) == 1800
+}
+
+test "a saved picture is its own pair's cloth, thread by thread" {
+  set_time_limit(120s)
+  tab = open_game()
+  weave_freely(tab, "lumberjacked", "showpiece")
+  tab.click("Save picture")
+  expect becomes_true(10s, () => tab.downloads().size == 1)
+  picture = read_png(tab.downloads()[0].body)
+  cloth = PlainCloth("lumberjacked", "showpiece", 450, 450)
+  for y in 0..450 {
+    for x in 0..450 {
+      may_be_label = x >= 125 and 405 <= y < 433
+      if not may_be_label {
+        cloth.expect_at(x, y, picture.pixel_at(4 * x + 2, 4 * y + 2))
+      }
+    }
+  }
 }
 
 test "a shared cloth opens on the free loom" {
