@@ -2,6 +2,7 @@ import json
 import test_tabs { css }
 import ./letters { Letter }
 import ./pixels { Canvas }
+import ./plain_cloth { PlainCloth }
 import ./playing { open_game, weave, weave_freely }
 
 with test_tabs
@@ -21,6 +22,15 @@ test "every attempt is kept once, newest first, and a win keeps its star" {
   // The first letters cross in the middle of a sample.
   middles = [1, 2, 3].map(n => Canvas(tab, ".sample:nth-child({n}) canvas").dyes_at(224, 228, 2))
   expect middles == ["b", "a", "ad"]
+}
+
+test "a sample is the middle of its own cloth" {
+  set_time_limit(120s)
+  (across, down, gauge) = each(("otter", "sky", 3), ("lumberjacked", "showpiece", 2))
+  tab = open_game()
+  weave_freely(tab, across, down)
+  tab.click("Chest (1)")
+  PlainCloth(across, down, 456 / gauge, 456 / gauge).expect_on(Canvas(tab, ".sample canvas"), gauge)
 }
 
 test "a cloth that's removed can be brought back" {
