@@ -3,7 +3,7 @@ import test_tabs { css }
 import ./letters { Letter }
 import ./pixels { Canvas }
 import ./plain_cloth { PlainCloth }
-import ./playing { open_game, weave, weave_freely }
+import ./playing { open_game, type_word, weave, weave_freely }
 
 with test_tabs
 
@@ -44,6 +44,37 @@ test "a cloth that's removed can be brought back" {
   tab.click("Undo")
   expect tab.texts(css(".sample small")) == ["★ Solved Ribbon No. 1"]
   expect tab.count(css("dialog")) == 0
+}
+
+test "only the cloth that's open is removed, and it stays removed" {
+  set_time_limit(120s)
+  tab = open_game()
+  for (across, down) in [("ada", "alan"), ("ada", "bo"), ("bo", "ada")] {
+    weave_freely(tab, across, down)
+  }
+
+  tab.click("Chest (3)")
+  tab.click(css(".sample:nth-child(2)"))
+  expect tab.name_of(css("dialog .hanging")) == "The tartan of ADA × BO"
+  tab.click("Remove")
+  tab.reload()
+  tab.click("Chest (2)")
+  expect tab.texts(css(".sample b")) == ["BO × ADA", "ADA × ALAN"]
+}
+
+test "cloths from two tabs are all kept, and an unlisted pair that fits gets no star" {
+  set_time_limit(120s)
+  one = open_game()
+  other = open_game("/?size=scarf&swatch=1")
+  type_word(one, "Across", "pride")
+  type_word(one, "Down", "peer")
+  weave(other, "SCROLL", "QUILL")
+  one.click("Weave it")
+  for tab in [one, other] {
+    tab.click("Chest (2)")
+    expect tab.texts(css(".sample b")) == ["PRIDE × PEER", "SCROLL × QUILL"]
+    expect tab.texts(css(".sample small")) == ["★ Solved Scarf No. 1"]
+  }
 }
 
 test "a full chest is shown twenty at a time" {
