@@ -29,7 +29,12 @@ pub fn Pattern.length(self, side: Side) -> Size {
   }
 }
 
-pub fn Pattern.is_solid(self, column: Int, row: Int) -> Bool { @squares[row][column] }
+pub fn Pattern.is_solid(self, column: Int, row: Int) -> Bool {
+  require 0 <= column < @length(:across) and 0 <= row < @length(:down)
+  claim never panics
+
+  @squares[row][column]
+}
 
 // The pattern in words, for a screen reader.
 pub fn Pattern.description(self) -> Text {

@@ -45,7 +45,14 @@ pub fn PlainCloth.expect_at(self, x: Int, y: Int, pixel: TestColor) {
 }
 
 // Reading a canvas is slow, so this takes one crossing in each row, scattered from side to side.
-pub fn PlainCloth.expect_on(self, canvas: Canvas, gauge: Int, left: Int = 0, top: Int = 0, first_row: Int = 0) {
+pub fn PlainCloth.expect_on(
+  self,
+  canvas: Canvas,
+  gauge: Int,
+  left: Int = 0,
+  top: Int = 0,
+  first_row: Int = 0,
+) {
   for y in first_row..@weft.size {
     x = 53 * (y + 1) % @warp.size
     @expect_at(x, y, canvas.pixel_at(left + x * gauge + gauge / 2, top + y * gauge + gauge / 2))

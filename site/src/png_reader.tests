@@ -1,7 +1,7 @@
 // Just enough of PNG and DEFLATE (RFC 1951) to read a picture that a canvas has saved. It trusts
 // its input, and checks no checksums.
-import cursor/low_bits { Reader }
 import test_tabs { TestColor }
+import cursor/low_bits { Reader }
 
 pub type Picture { pub readonly width: Int, pub readonly height: Int, rows: List<List<u8>> }
 
