@@ -7,12 +7,27 @@ import ./words { Word }
 pub type Line { pub readonly letters: List<Letter?>, pub readonly search: List<Letter?> }
   claim @letters.size == @search.size
 
+// Filling in the blanks could make this word.
+pub spec fn Line.could_become(self, word: [Letter]) -> Bool {
+  word.size == @letters.size
+    and every i in 0..word.size { @letters[i] is none or @letters[i] == word[i] }
+}
+
+pub spec fn Line.spells(self, word: [Letter]) -> Bool {
+  word.size == @letters.size and every i in 0..word.size { @letters[i] == word[i] }
+}
+
 pub fn Line.new(length: Size) -> Line {
+  claim result.letters.size == length and result.search == result.letters
+  claim every letter in result.letters { letter is none }
+
   blanks: List<Letter?> = List.filled(length, none)
   Line { letters: blanks, search: blanks }
 }
 
 pub fn Line.write(edit self, position: Size, letter: Letter?) {
+  claim @letters == (old @letters).with_item_at(position, letter) and @search == @letters
+
   @letters[position] = letter
   @search = @letters
 }
@@ -20,6 +35,8 @@ pub fn Line.write(edit self, position: Size, letter: Letter?) {
 // Picking the same word again puts it back.
 pub fn Line.pick(edit self, word: Word) {
   require word.size == @letters.size
+  claim @search == old @search
+  claim if old @spells(word) { @letters == @search } else { @spells(word) }
 
   if @word() == word { @put_back() } else { @letters = word.map(letter => some(letter)) }
 }
@@ -28,6 +45,8 @@ pub fn Line.put_back(edit self) { @letters = @search }
 
 // This is none until every letter is filled in.
 pub fn Line.word(self) -> Word? {
+  claim every word: Word { (result == word) == @spells(word) }
+
   if @letters.has(none) { return none }
   Word.of(@letters.filter_map(letter => letter))
 }

@@ -1,6 +1,7 @@
 // A puzzle in play: the letters that are on the loom, and how they compare with the pattern.
 import ./letters { Letter }
 import ./line { Line }
+import ./pattern { reproduces }
 import ./puzzle { Clue, Puzzle, Stripe, clues_for }
 import ./words { Pair, Side, Word }
 
@@ -10,14 +11,28 @@ pub type Round {
   across: Line,
   down: Line,
 }
+  // There's one box for each stripe.
+  claim @across.letters.size == @puzzle.pattern.length(:across)
+  claim @down.letters.size == @puzzle.pattern.length(:down)
 
 pub fn Round.new(puzzle: Puzzle) -> Round {
-  var round = Round { puzzle, clues: [puzzle.clue], across: Line(0), down: Line(0) }
+  var round = Round {
+    puzzle,
+    clues: [puzzle.clue],
+    across: Line(puzzle.pattern.length(:across)),
+    down: Line(puzzle.pattern.length(:down)),
+  }
+
   for side in Side.all { round.clear(side) }
   round
 }
 
-pub fn Round.line(self, side: Side) -> edit Line {
+pub fn Round.line(self, side: Side) -> read Line {
+  if side == :across { @across } else { @down }
+}
+
+// This is private, so that no other file can put a line of the wrong length on the loom.
+fn Round.line_to_change(self, side: Side) -> edit Line {
   if side == :across { @across } else { @down }
 }
 
@@ -33,18 +48,32 @@ pub fn Round.revealed(self, stripe: Stripe) -> Letter? {
 
 // Even a revealed letter can be written over, since a pair that lacks it may still win.
 pub fn Round.write(edit self, stripe: Stripe, letter: Letter?) {
-  @line(stripe.side).write(stripe.position, letter)
+  @line_to_change(stripe.side).write(stripe.position, letter)
 }
 
-pub fn Round.pick(edit self, side: Side, word: Word) { @line(side).pick(word) }
+pub fn Round.pick(edit self, side: Side, word: Word) { @line_to_change(side).pick(word) }
 
 // This leaves just the revealed letters.
 pub fn Round.clear(edit self, side: Side) {
-  @line(side) = Line(@puzzle.pattern.length(side))
+  @line_to_change(side) = Line(@puzzle.pattern.length(side))
   for stripe in @stripes(side) { @write(stripe, @revealed(stripe)) }
 }
 
-pub fn Round.attempt(self) -> Pair? { Pair { across: try @across.word(), down: try @down.word() } }
+pub fn Round.attempt(self) -> Pair? {
+  // What's judged and woven is just what's on the loom.
+  claim every pair: Pair {
+    (result == pair) == (@line(:across).spells(pair.across) and @line(:down).spells(pair.down))
+  }
+
+  Pair { across: try @across.word(), down: try @down.word() }
+}
+
+// The pair makes the pattern, and has every letter that's on the loom. It needn't be listed.
+pub spec fn Round.leads_to(self, pair: Pair) -> Bool {
+  reproduces(pair.across, pair.down, @puzzle.pattern)
+    and @line(:across).could_become(pair.across)
+    and @line(:down).could_become(pair.down)
+}
 
 // The stripes that cross this one in a solid square.
 fn Round.partners(self, stripe: Stripe) -> List<Stripe> {
@@ -80,7 +109,7 @@ pub fn Round.can_carry_to(self, side: Side) -> Bool {
 
 pub fn Round.carry_to(edit self, side: Side) {
   search = @carried_search(side)
-  for position, letter in search { @line(side).write(position, letter) }
+  for position, letter in search { @line_to_change(side).write(position, letter) }
 }
 
 // Two letters of one word that can't both be right, whatever the other word is. Stripes that share
@@ -107,7 +136,7 @@ fn Round.next_hint(self) -> Clue? {
 pub fn Round.take_hint(edit self) {
   clue = @next_hint() else return
   if not @clues.has(clue) { @clues.push(clue) }
-  @line(clue.stripe.side).put_back()
+  @line_to_change(clue.stripe.side).put_back()
   @write(clue.stripe, clue.letter)
 }
 
@@ -119,6 +148,18 @@ pub type Square =
   | stray     // It's solid, and shouldn't be.
 
 pub fn Round.square(self, column: Size, row: Size) -> Square {
+  spec lengthwise = @line(:across).letters[column]
+  spec crosswise = @line(:down).letters[row]
+  spec is_dyed = lengthwise is not none and crosswise is not none
+  claim (result is :waiting | :matched | :missed) == @puzzle.pattern.is_solid(column, row)
+  claim (result is :matched | :stray) == (is_dyed and lengthwise == crosswise)
+  claim if is_dyed { result != :waiting } else { result != :missed }
+
+  // No square is crossed while the player is on the way to a win.
+  claim every pair: Pair {
+    if @leads_to(pair) { result != :missed and result != :stray }
+  }
+
   should_be_solid = @puzzle.pattern.is_solid(column, row)
   (some(across), some(down)) = (@across.letters[column], @down.letters[row]) else {
     return if should_be_solid { :waiting } else { :speckled }
@@ -135,7 +176,18 @@ table woven_square(should_be_solid: Bool, is_solid: Bool) -> Square {
 }
 
 pub fn Round.count(self, kinds: [Square]) -> Int {
+  claim (result > 0) == any row in 0..@puzzle.pattern.length(:down) {
+    any column in 0..@puzzle.pattern.length(:across) { kinds.has(@square(column, row)) }
+  }
+
   @stripes(:down).sum(row => {
     @stripes(:across).count(column => kinds.has(@square(column.position, row.position)))
   })
+}
+
+// Once both words are filled in, a square is crossed exactly if the judge finds the pattern wrong.
+pub proof fn crosses_agree_with_the_judge(round: Round, attempt: Pair, listed: [Word]) {
+  require round.attempt() == attempt
+  claim (round.count([:missed, :stray]) > 0)
+    == (round.puzzle.pattern.judge(attempt, listed) == :different)
 }
