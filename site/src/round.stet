@@ -37,6 +37,14 @@ fn Round.line_to_change(self, side: Side) -> edit Line {
 }
 
 pub fn Round.stripes(self, side: Side) -> List<Stripe> {
+  claim every stripe: Stripe {
+    if stripe.side == side and @has_stripe(stripe) { result[stripe.position] == stripe }
+  }
+
+  claim every stripe: Stripe {
+    result.has(stripe) == (stripe.side == side and @has_stripe(stripe))
+  }
+
   List.filled_by(@puzzle.pattern.length(side), position => Stripe { side, position })
 }
 
@@ -75,8 +83,32 @@ pub spec fn Round.leads_to(self, pair: Pair) -> Bool {
     and @line(:down).could_become(pair.down)
 }
 
+spec fn opposite(side: Side) -> Side {
+  if side == :across { :down } else { :across }
+}
+
+// Whether a stripe is solid where it crosses the other word's stripe at position `crossing`.
+spec fn Round.is_solid_at(self, stripe: Stripe, crossing: Size) -> Bool {
+  match stripe.side {
+    :across => @puzzle.pattern.is_solid(stripe.position, crossing)
+    :down => @puzzle.pattern.is_solid(crossing, stripe.position)
+  }
+}
+
+pub spec fn Round.has_stripe(self, stripe: Stripe) -> Bool {
+  stripe.position < @puzzle.pattern.length(stripe.side)
+}
+
 // The stripes that cross this one in a solid square.
 fn Round.partners(self, stripe: Stripe) -> List<Stripe> {
+  require stripe.position < @puzzle.pattern.length(stripe.side)
+  claim result
+    == @stripes(opposite(stripe.side)).filter(other => @is_solid_at(stripe, other.position))
+  claim every other: Stripe {
+    result.has(other)
+      == (other.side != stripe.side and @has_stripe(other) and @is_solid_at(stripe, other.position))
+  }
+
   pattern = @puzzle.pattern
   match stripe.side {
     :across => @stripes(:down).filter(row => pattern.is_solid(stripe.position, row.position))
@@ -86,6 +118,13 @@ fn Round.partners(self, stripe: Stripe) -> List<Stripe> {
 
 // The letter that solid squares carry to this stripe from the other word, if they agree on one.
 pub fn Round.carried(self, stripe: Stripe) -> Letter? {
+  // A carried letter never leads the player away from a win.
+  claim if result is some(letter) {
+    every pair: Pair {
+      if @leads_to(pair) { pair.word(stripe.side)[stripe.position] == letter }
+    }
+  }
+
   letters = @partners(stripe).filter_map(partner => @letter(partner))
   first = try letters.first()
   if letters.all(letter => letter == first) { first } else { none }
@@ -112,19 +151,94 @@ pub fn Round.carry_to(edit self, side: Side) {
   for position, letter in search { @line_to_change(side).write(position, letter) }
 }
 
-// Two letters of one word that can't both be right, whatever the other word is. Stripes that share
-// a solid partner have the same letter, and stripes with the same letter have the same partners.
+// Both stripes have letters, and at some crossing no letter of the other word could suit them both.
+pub spec fn Round.contradict(self, one: Stripe, other: Stripe) -> Bool {
+  one.side == other.side
+    and @has_stripe(one)
+    and @has_stripe(other)
+    and @letter(one) is not none
+    and @letter(other) is not none
+    and any crossing in 0..@puzzle.pattern.length(opposite(one.side)) {
+      if @letter(one) == @letter(other) {
+        @is_solid_at(one, crossing) != @is_solid_at(other, crossing)
+      } else {
+        @is_solid_at(one, crossing) and @is_solid_at(other, crossing)
+      }
+    }
+}
+
+// Two letters of one word that can't both be right, whatever the other word is.
 pub fn Round.clash(self, side: Side) -> (Stripe, Stripe)? {
+  claim if result is some((one, other)) {
+    one.side == side and @contradict(one, other)
+  } else {
+    every one: Stripe {
+      every other: Stripe { one.side != side or not @contradict(one, other) }
+    }
+  }
+
+  // It never objects while the player is on the way to a win.
+  claim every pair: Pair {
+    if @leads_to(pair) { result is none }
+  }
+
   filled = @stripes(side).filter(stripe => @letter(stripe) is not none)
   for i, later in filled {
-    for earlier in filled[..i] {
-      if @partners(earlier).is_empty() and @partners(later).is_empty() { continue }
-      are_twins = @partners(earlier) == @partners(later)
-      if are_twins != (@letter(earlier) == @letter(later)) { return (earlier, later) }
+    invariant every one in filled[..i] {
+      every other in filled[..i] { not @contradict(one, other) }
+    }
+
+    for j, earlier in filled[..i] {
+      invariant every one in filled[..j] {
+        not @contradict(one, later) and not @contradict(later, one)
+      }
+
+      if @do_clash(earlier, later) { return (earlier, later) }
     }
   }
 
   none
+}
+
+// Stripes that share a solid partner have the same letter, and stripes with the same letter have
+// the same partners.
+fn Round.do_clash(self, one: Stripe, other: Stripe) -> Bool {
+  proved require one.side == other.side and @has_stripe(one) and @has_stripe(other)
+  proved require @letter(one) is not none and @letter(other) is not none
+  claim result == @contradict(one, other) and result == @contradict(other, one)
+
+  (ones, others) = (@partners(one), @partners(other))
+  spec far_side = opposite(one.side)
+  spec crossings = @puzzle.pattern.length(far_side)
+  prove every crossing in 0..crossings {
+    partner = Stripe { side: far_side, position: crossing }
+    ones.has(partner) == @is_solid_at(one, crossing)
+      and others.has(partner) == @is_solid_at(other, crossing)
+  }
+
+  // Some pair makes the pattern, so stripes that share one partner share them all.
+  spec answer = @puzzle.answers[0]
+  prove every crossing in 0..crossings {
+    @is_solid_at(one, crossing)
+        == (answer.word(one.side)[one.position] == answer.word(far_side)[crossing])
+      and @is_solid_at(other, crossing)
+        == (answer.word(one.side)[other.position] == answer.word(far_side)[crossing])
+  }
+
+  prove if every crossing in 0..crossings {
+    @is_solid_at(one, crossing) == @is_solid_at(other, crossing)
+  } {
+    ones == others
+  } by {
+    filter_same(
+      @stripes(far_side),
+      far => @is_solid_at(one, far.position),
+      far => @is_solid_at(other, far.position),
+    )
+  }
+
+  if ones.is_empty() and others.is_empty() { return false }
+  (ones == others) != (@letter(one) == @letter(other))
 }
 
 // Every hint comes from the same answer, so following them always leads to a win.
@@ -148,6 +262,9 @@ pub type Square =
   | stray     // It's solid, and shouldn't be.
 
 pub fn Round.square(self, column: Size, row: Size) -> Square {
+  require column < @puzzle.pattern.length(:across) and row < @puzzle.pattern.length(:down)
+  claim never panics
+
   spec lengthwise = @line(:across).letters[column]
   spec crosswise = @line(:down).letters[row]
   spec is_dyed = lengthwise is not none and crosswise is not none
