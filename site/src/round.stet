@@ -14,8 +14,23 @@ pub type Round {
   // There's one box for each stripe.
   claim @across.letters.size == @puzzle.pattern.length(:across)
   claim @down.letters.size == @puzzle.pattern.length(:down)
+  // The revealed letter and every hint are true of one and the same answer.
+  claim every clue in @clues { clue.is_true_of(hinted_answer(@puzzle)) }
+
+pub spec fn hinted_answer(puzzle: Puzzle) -> Pair {
+  puzzle.answers.filter(pair => puzzle.clue.is_true_of(pair))[0]
+}
 
 pub fn Round.new(puzzle: Puzzle) -> Round {
+  // The player starts with the one revealed letter, and no other.
+  claim result.puzzle == puzzle and result.clues == [puzzle.clue]
+  claim every stripe: Stripe {
+    if result.has_stripe(stripe) {
+      result.letter(stripe)
+        == if stripe == puzzle.clue.stripe { some(puzzle.clue.letter) } else { none }
+    }
+  }
+
   var round = Round {
     puzzle,
     clues: [puzzle.clue],
@@ -23,7 +38,8 @@ pub fn Round.new(puzzle: Puzzle) -> Round {
     down: Line(puzzle.pattern.length(:down)),
   }
 
-  for side in Side.all { round.clear(side) }
+  round.clear(:across)
+  round.clear(:down)
   round
 }
 
@@ -63,6 +79,13 @@ pub fn Round.pick(edit self, side: Side, word: Word) { @line_to_change(side).pic
 
 // This leaves just the revealed letters.
 pub fn Round.clear(edit self, side: Side) {
+  claim every position, letter in @line(side).letters {
+    letter == @revealed(Stripe { side, position })
+  }
+
+  claim @line(opposite(side)) == old @line(opposite(side))
+  claim @puzzle == old @puzzle and @clues == old @clues
+
   @line_to_change(side) = Line(@puzzle.pattern.length(side))
   for stripe in @stripes(side) { @write(stripe, @revealed(stripe)) }
 }
@@ -243,11 +266,32 @@ fn Round.do_clash(self, one: Stripe, other: Stripe) -> Bool {
 
 // Every hint comes from the same answer, so following them always leads to a win.
 fn Round.next_hint(self) -> Clue? {
+  claim if result is some(clue) {
+    clue.is_true_of(hinted_answer(@puzzle)) and @letter(clue.stripe) != clue.letter
+  } else {
+    @across.spells(hinted_answer(@puzzle).across) and @down.spells(hinted_answer(@puzzle).down)
+  }
+
   answer = @puzzle.answers_with_clue()[0]
+  prove every position, letter in answer.across {
+    clues_for(answer).has(Clue { stripe: Stripe { side: :across, position }, letter })
+  }
+
+  prove every position, letter in answer.down {
+    clues_for(answer).has(Clue { stripe: Stripe { side: :down, position }, letter })
+  }
+
   clues_for(answer).first_where(clue => @letter(clue.stripe) != clue.letter)
 }
 
 pub fn Round.take_hint(edit self) {
+  // Until the answer is on the loom, a hint puts in one of its letters that wasn't there.
+  claim old @attempt() == hinted_answer(@puzzle) or any clue in @clues {
+    @letter(clue.stripe) == clue.letter and (old self).letter(clue.stripe) != clue.letter
+  }
+
+  claim every clue in old @clues { @clues.has(clue) }
+
   clue = @next_hint() else return
   if not @clues.has(clue) { @clues.push(clue) }
   @line_to_change(clue.stripe.side).put_back()
