@@ -28,6 +28,11 @@ pub var woven: Attempt? = none
 pub live judged = if @woven?.pair == @round.attempt() { @woven } else { none }
 pub live is_won = @judged?.verdict == :wins
 
+// After every event in a page test, the verdict agrees with the answers of the swatch that's open.
+tested claim if @woven is some(attempt) {
+  (attempt.verdict == :wins) == @round.puzzle.answers.has(attempt.pair)
+}
+
 pub fn open(chosen: Swatch) {
   @swatch = chosen
   @round = Round(chosen.puzzle())

@@ -10,6 +10,13 @@ pub data Progress {
 Progress is Json
 
 pub fn Progress.solve(edit self, swatch: Swatch) {
+  // A win is recorded just once, and no other is gained or lost.
+  claim every other: Swatch {
+    @solved.has(other) == (other == swatch or (old @solved).has(other))
+  }
+
+  claim @solved.size == old @solved.size + Int(not (old @solved).has(swatch))
+
   if not @solved.has(swatch) { @solved.push(swatch) }
 }
 

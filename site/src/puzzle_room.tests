@@ -29,6 +29,32 @@ test "a listed pair wins even without the revealed letter" {
   expect verdict(tab) == "A perfect match! PLUME × PEEL weaves this swatch."
 }
 
+test "the largest swatch is described, advised on and judged to its last stripe" {
+  set_time_limit(120s)
+  tab = open_game("/?size=kilt&swatch=50")
+
+  // CORRIDOR and OUTPOST share only their O's.
+  expect tab.name_of(css("#swatch"))
+    == "The swatch’s solid squares. Row 1: column 2, column 7. Row 2: none. Row 3: none. "
+      + "Row 4: none. Row 5: column 2, column 7. Row 6: none. Row 7: none."
+  type_word(tab, "Across", "corridar")
+  expect verdict(tab) == "The solid squares say that across letters 2 and 7 must be the same."
+  type_word(tab, "Across", "corridoo")
+  expect verdict(tab) == "The solid squares say that across letters 2 and 8 must differ."
+  type_word(tab, "Across", "corridor")
+  type_word(tab, "Down", "outposr")
+  tab.click("Weave it")
+  expect verdict(tab) == "A fine cloth, but not this one. 3 squares should be speckled."
+  tab.click("Hint")
+  tab.click("Weave it")
+  expect verdict(tab) == "A perfect match! CORRIDOR × OUTPOST weaves this swatch."
+  tab.click("Share this swatch")
+  expect (tab.copied() else "").ends_with("/?size=kilt&swatch=50")
+  tab.click("Chest (2)")
+  expect tab.texts(css(".sample b")) == ["CORRIDOR × OUTPOST", "CORRIDOR × OUTPOSR"]
+  expect tab.texts(css(".sample small")) == ["★ Solved Kilt No. 50"]
+}
+
 test "a wrong pair is woven too, and its verdict goes when a word changes" {
   set_time_limit(120s)
   tab = open_game()

@@ -51,6 +51,15 @@ fn expect_squares(tab: BrowserTab, answer_across: Str, answer_down: Str) {
   }
 }
 
+test "nothing is left of the last swatch when another is opened" {
+  set_time_limit(120s)
+  tab = open_game()
+  type_word(tab, "Across", "acorn")
+  (button, across, down) = each(("Skip", "water", "tart"), ("Scarf", "scroll", "quill"))
+  tab.click(button)
+  expect_squares(tab, across, down)
+}
+
 test "every square of every size is painted right, at first, when wrong and when solved" {
   set_time_limit(180s)
   (size, across, down, revealed) = each(
