@@ -30,13 +30,7 @@ pub fn clues_for(pair: Pair) -> List<Clue> {
       clues.has(clue) == (clue.is_true_of(pair) and Int(clue.stripe.side) < sides_done)
     }
 
-    spec earlier = clues
     for position, letter in pair.word(side) {
-      invariant every clue: Clue {
-        is_passed = clue.stripe.side == side and clue.stripe.position < position
-        clues.has(clue) == (earlier.has(clue) or (is_passed and clue.is_true_of(pair)))
-      }
-
       clues.push(Clue { stripe: Stripe { side, position }, letter })
     }
   }
