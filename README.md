@@ -18,8 +18,8 @@ Chromium, and not with a real phone's keyboard.
   words. Solid squares carry letters from one word to the other, where they show faintly, and *Carry
   over* searches for them. *Hint* reveals another letter, at no cost. *Weave it* makes the cloth, and
   says whether you've won. There are 50 numbered swatches in each of four sizes.
-- **Free loom.** Weave any two words of up to 12 letters. Accents are dropped, and so is anything
-  else that isn't A to Z.
+- **Free loom.** Weave any two words of up to 12 letters. Accents are dropped, a letter such as ß is
+  spelled out, and anything else that isn't A to Z is left out.
 - **Chest.** Every cloth that you weave is kept here, right or wrong. Each can be saved as a picture
   or shared as a link.
 
@@ -28,28 +28,60 @@ remember the letters or hints of an unfinished one.
 
 ## The rules that it keeps
 
-**A square is solid exactly when its two letters are the same.** That's proved of the pattern. It's
-also proved that where two letters' threads cross, they show one color if the letters match and two
-if they don't, and that any two dyes differ by at least 60 in red, green and blue together. Laying
-out a word's stripes and painting them are only tested, by reading pixels back from the canvases.
-Some dyes will still look alike to some eyes, so the swatch also has stitches and crosses.
+The proofs cover the rules, for calls that return. They stop at the page: what it passes to the
+rules, paints, says and saves is only tested. Indexes and `require` lines are checked at run time
+wherever they aren't proved.
 
-**Any listed pair that reproduces the pattern wins, and nothing else does.** That's proved of the
-function that judges an attempt. So a pair wins even without the revealed letter, which can be typed
-over. That the page passes it the right words and shows its verdict is only tested.
+**A square is solid exactly when its two letters are the same.**
 
-**Few pairs make each swatch, and the revealed letter narrows them.** It's proved that a puzzle's
-answers are all the listed pairs that fit, that there are at most six, and that the letter is true of
-at least one and false of at least one. That each of the 200 numbers gives a puzzle, and a different
-one, is tested for all of them, and their answers are compared with a separate, plain search.
+- *Proved:* That holds of the pattern. Where two letters' threads cross, they show one color if the
+  letters match, and their two dyes if they don't. Any two dyes differ by at least 60 in red, green
+  and blue together. Some will still look alike to some eyes, so the swatch also has stitches and
+  crosses.
+- *Only tested:* Painting the swatch. Every square of one swatch in each size is read back from the
+  canvas: at first, with a wrong pair and with an answer.
 
-**Any attempt is woven into a mirrored, repeating cloth to keep.** It's proved that the order of a
-cloth's threads is mirrored and repeats, and that putting a cloth in the chest or taking one out
-never loses another. That each attempt reaches the chest and outlasts a reload is only tested. Of a
-saved picture, the tests check just the name, the format and the size.
+**Any listed pair that reproduces the pattern wins, and nothing else does.**
 
-**A search shows just the listed words that fit it.** That's proved of the filter. Typing, carried
-letters, advice, hints, progress and links are only tested.
+- *Proved:* That holds of the function that judges an attempt, and an attempt is just the letters on
+  the loom. So a pair wins even without the revealed letter, which can be typed over. Recording a win
+  adds that swatch once, and changes no other.
+- *Only tested:* That the page passes the judge the right words and shows its verdict. After every
+  event in a page test, the verdict is compared with the swatch's answers.
+
+**Few pairs make each swatch, and the revealed letter narrows them.**
+
+- *Proved:* A puzzle has the pattern that it was made from. Its answers are all the listed pairs that
+  fit, and there are at most six. Its letter is true of at least one and false of at least one, and
+  no other letter on offer would leave fewer. The number of answers and the narrowing are checked on
+  every call, and a pattern is passed over just when it fails them. A round starts with that one
+  letter on the loom.
+- *Only tested:* Picking the swatches. Each of the 200 numbers gives a puzzle, a different one, and
+  the same one as when they were first dealt. Their answers are compared with a separate, plain
+  search, which also shows that none is counted twice.
+
+**Any attempt is woven into a mirrored, repeating cloth to keep.**
+
+- *Proved:* From the middle of a cloth outward, each letter of its two words has its stripe, in
+  order, for as far as the piece reaches. The threads are mirrored, and repeat. Putting a cloth in
+  the chest or taking one out never loses, invents or reorders another. A cloth that's put in has the
+  star that it came with, or else the one that its pair already had.
+- *Only tested:* Painting the cloth, which is compared with a plain model. That's done at every
+  crossing of one saved picture, apart from a strip round its label, and at scattered crossings of
+  the hanging cloth and the chest's samples. It's also only tested that each attempt reaches the
+  chest, has a star only if it won, and outlasts a reload.
+- *Not checked:* A saved picture's label, and the rod, shuttle and fringe.
+
+**The game's help never leads away from a win.**
+
+- *Proved:* While the letters on the loom could still become a pair that makes the pattern, no square
+  counts as wrong, no two letters clash, and any carried letter belongs to that pair. Once both words
+  are filled in, some square counts as wrong exactly when the judge finds the pattern wrong. A clash
+  is found just when two letters of one word can't both be right. The revealed letter and all the
+  hints are true of one answer, and until that's on the loom, each hint puts in a letter that wasn't
+  there. The search's filter gives just the listed words that fit it.
+- *Only tested:* That enough hints reach a win, when a letter is carried, the *Carry over* button,
+  and the advice's words and numbers. So are typing, which swatch comes next, and links.
 
 ## The code
 
@@ -63,7 +95,8 @@ It's all in site/src, with each file's tests and styles beside it.
 | Views | app, puzzle_room, board, word_list, swatch_picker, free_loom, chest_room, keepsake, help |
 
 Swatches are worked out from their numbers. A change to vocabulary.txt deals them afresh, so old
-links and saved progress would then name other puzzles.
+links and saved progress would then name other puzzles. swatches_dealt.txt records all 200, and a
+test fails if any of them changes.
 
 The page uses Stet's look, icons, tabs, dialogs, toasts, tooltips and list keys. It leaves out the
 combobox, because a word is searched by a row of one-letter boxes and not by one field, and its list

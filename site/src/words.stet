@@ -46,6 +46,7 @@ pub fn capitals(word: [Letter]) -> Text { spell(word).upper_ascii() }
 
 expect letters_in("O'Neil 3") == [:o, :n, :e, :i, :l]
 expect letters_in("Zoë") == [:z, :o, :e]
+expect spell(letters_in("Straße")) == "strasse"
 expect read_pair("Wool", "loom")?.title() == "WOOL × LOOM"
 expect read_pair("wool", "42") is none
 expect read_pair("abcdefghijkl", "a") is not none
