@@ -53,9 +53,9 @@ wherever they aren't proved.
 
 - *Proved:* A puzzle has the pattern that it was made from. Its answers are all the listed pairs that
   fit, and there are at most six. Its letter is true of at least one and false of at least one, and
-  no other letter on offer would leave fewer. The number of answers and the narrowing are checked on
-  every call, and a pattern is passed over just when it fails them. A round starts with that one
-  letter on the loom.
+  no other letter on offer would leave fewer. `Puzzle.of` checks the number of answers and the
+  narrowing on every call, and refuses a pattern only if that check fails. A round starts with just
+  the one letter on the loom.
 - *Only tested:* Picking the swatches. Each of the 200 numbers gives a puzzle, a different one, and
   the same one as when they were first dealt. Their answers are compared with a separate, plain
   search, which also shows that none is counted twice.
