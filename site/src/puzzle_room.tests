@@ -119,6 +119,30 @@ test "a hint puts back a wrong word and outlasts Clear, and hints stop at an ans
   expect (boxes(tab, "Across"), boxes(tab, "Down")) == ("BRIDE", "BEER") and tab.is_disabled("Hint")
 }
 
+test "a hint finishes the answer that the player is spelling, where two have the revealed letter" {
+  set_time_limit(120s)
+
+  // KITTEN × GIANT wins too, and comes first in the lists.
+  tab = open_game("/?size=scarf&swatch=4")
+  tab.click("MITTEN")
+  type_word(tab, "Down", "gian")
+  tab.click("Hint")
+  expect (boxes(tab, "Across"), boxes(tab, "Down")) == ("MITTEN", "GIANT")
+  expect tab.count(css(".revealed")) == 2
+}
+
+test "a hint finishes an answer that lacks the revealed letter, and Clear still goes back to that" {
+  set_time_limit(120s)
+  tab = open_game()
+  type_word(tab, "Across", "plume")
+  type_word(tab, "Down", "pee")
+  tab.press("delete")
+  tab.click("Hint")
+  expect (boxes(tab, "Across"), boxes(tab, "Down")) == ("PLUME", "PEEL")
+  tab.click("Clear down")
+  expect boxes(tab, "Down") == "___R"
+}
+
 test "on a phone, weaving shows the cloth, and Next swatch goes back up to the loom" {
   set_time_limit(120s)
   tab = open_game()
