@@ -17,6 +17,12 @@ pub spec fn Line.spells(self, word: [Letter]) -> Bool {
   word.size == @letters.size and every i in 0..word.size { @letters[i] == word[i] }
 }
 
+// Every letter of the earlier line is still in its place.
+pub spec fn Line.keeps(self, earlier: Line) -> Bool {
+  @letters.size == earlier.letters.size
+    and every i, letter in earlier.letters { letter is none or @letters[i] == letter }
+}
+
 pub fn Line.new(length: Size) -> Line {
   claim result.letters.size == length and result.search == result.letters
   claim every letter in result.letters { letter is none }

@@ -106,6 +106,11 @@ pub spec fn Round.leads_to(self, pair: Pair) -> Bool {
     and @line(:down).could_become(pair.down)
 }
 
+// Filling in the blanks could make an answer.
+pub spec fn Round.could_win(self) -> Bool {
+  any pair in @puzzle.answers { @leads_to(pair) }
+}
+
 spec fn opposite(side: Side) -> Side {
   if side == :across { :down } else { :across }
 }
@@ -291,6 +296,12 @@ pub fn Round.take_hint(edit self) {
   }
 
   claim every clue in old @clues { @clues.has(clue) }
+
+  // A player who's on the way to any answer loses no letter, and is still on the way to one.
+  claim @puzzle == old @puzzle
+  claim if (old self).could_win() {
+    @could_win() and @across.keeps(old @across) and @down.keeps(old @down)
+  }
 
   clue = @next_hint() else return
   if not @clues.has(clue) { @clues.push(clue) }

@@ -1,6 +1,7 @@
 import ./pattern { Pattern }
 import ./puzzle { clues_for }
 import ./samples { pair, word }
+import ./swatches { Swatch }
 import ./words { spell }
 
 fn few_words() -> List<Word> {
@@ -101,4 +102,24 @@ test "whatever the player has done, hints lead to a win" (moves: List<Move>) {
 
   for _ in 0..9 { round.take_hint() }
   expect round.attempt() == pair("spool", "loom") and round.next_hint() is none
+}
+
+test "from any part of any answer, hints fill in just the blanks" (
+  swatch: Swatch,
+  which: u8,
+  blanks: u16,
+) {
+  set_time_limit(120s)
+  var round = Round(swatch.puzzle())
+  answers = copy round.puzzle.answers
+  var kept = List<Clue>(), hints_needed = 0
+  for i, clue in clues_for(answers[which % answers.size]) {
+    is_blank = (blanks >> i) & 1 == 1
+    round.write(clue.stripe, if is_blank { none } else { clue.letter })
+    if is_blank { hints_needed += 1 } else { kept.push(clue) }
+  }
+
+  for _ in 0..hints_needed { round.take_hint() }
+  expect kept.all(clue => round.letter(clue.stripe) == clue.letter)
+  expect round.attempt() is some(found) and answers.has(found)
 }
