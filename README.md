@@ -16,8 +16,11 @@ Chromium, and not with a real phone's keyboard.
 
 - **Puzzle.** Pick a word from each list, or type in the boxes round the swatch to search the 1,448
   words. Solid squares carry letters from one word to the other, where they show faintly, and *Carry
-  over* searches for them. *Hint* reveals another letter, at no cost. *Weave it* makes the cloth, and
-  says whether you've won. There are 50 numbered swatches in each of four sizes.
+  over* searches for them. *Weave it* makes the cloth, and says whether you've won. There are 50
+  numbered swatches in each of four sizes.
+- **Hints** cost nothing. Each adds a letter of an answer that you're on the way to. If there's none,
+  it's from the nearest answer that has the ★ letters. A hint gets a ★ too, and so outlasts *Clear*,
+  unless its answer lacks one of those.
 - **Free loom.** Weave any two words of up to 12 letters. Accents are dropped, a letter such as ß is
   spelled out, and anything else that isn't A to Z is left out.
 - **Chest.** Every cloth that you weave is kept here, right or wrong. Each can be saved as a picture
@@ -77,11 +80,14 @@ wherever they aren't proved.
 - *Proved:* While the letters on the loom could still become a pair that makes the pattern, no square
   counts as wrong, no two letters clash, and any carried letter belongs to that pair. Once both words
   are filled in, some square counts as wrong exactly when the judge finds the pattern wrong. A clash
-  is found just when two letters of one word can't both be right. The revealed letter and all the
-  hints are true of one answer, and until that's on the loom, each hint puts in a letter that wasn't
-  there. The search's filter gives just the listed words that fit it.
-- *Only tested:* That enough hints reach a win, when a letter is carried, the *Carry over* button,
-  and the advice's words and numbers. So are typing, which swatch comes next, and links.
+  is found just when two letters of one word can't both be right. The search's filter gives just
+  the listed words that fit it.
+- *Proved of hints:* If the loom could become an answer, it still can after a hint, and has lost no
+  letter. Until an answer is on the loom, each hint puts in a letter of one that wasn't there. The ★
+  letters are all true of one answer.
+- *Only tested:* That enough hints reach a win, which answer is nearest, when a letter is carried,
+  the *Carry over* button, and the advice's words and numbers. So are typing, which swatch comes
+  next, and links.
 
 ## The code
 

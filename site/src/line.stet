@@ -6,6 +6,7 @@ import ./words { Word }
 // is picked from the list, which lets the player go on browsing the rest of it.
 pub type Line { pub readonly letters: List<Letter?>, pub readonly search: List<Letter?> }
   claim @letters.size == @search.size
+  claim @letters == @search or not @letters.has(none)
 
 // Filling in the blanks could make this word.
 pub spec fn Line.could_become(self, word: [Letter]) -> Bool {
@@ -55,6 +56,19 @@ pub fn Line.word(self) -> Word? {
 
   if @letters.has(none) { return none }
   Word.of(@letters.filter_map(letter => letter))
+}
+
+// How many letters on the loom differ from the word's.
+pub fn Line.misfits(self, word: Word) -> Int {
+  require word.size == @letters.size
+  claim result >= 0 and (result == 0) == @could_become(word)
+
+  var count = 0
+  for i, letter in @letters {
+    if letter is not none and letter != word[i] { count += 1 }
+  }
+
+  count
 }
 
 pub fn Line.candidates(self, listed: [Word]) -> List<Word> {

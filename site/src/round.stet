@@ -14,12 +14,11 @@ pub type Round {
   // There's one box for each stripe.
   claim @across.letters.size == @puzzle.pattern.length(:across)
   claim @down.letters.size == @puzzle.pattern.length(:down)
-  // The revealed letter and every hint are true of one and the same answer.
-  claim every clue in @clues { clue.is_true_of(hinted_answer(@puzzle)) }
+  // The starred letters include the revealed one, and are all true of one and the same answer.
+  claim @clues.has(@puzzle.clue)
+  claim any pair in @puzzle.answers { has_all(pair, @clues) }
 
-pub spec fn hinted_answer(puzzle: Puzzle) -> Pair {
-  puzzle.answers.filter(pair => puzzle.clue.is_true_of(pair))[0]
-}
+fn has_all(pair: Pair, clues: [Clue]) -> Bool { clues.all(clue => clue.is_true_of(pair)) }
 
 pub fn Round.new(puzzle: Puzzle) -> Round {
   // The player starts with the one revealed letter, and no other.
@@ -269,15 +268,27 @@ fn Round.do_clash(self, one: Stripe, other: Stripe) -> Bool {
   (ones == others) != (@letter(one) == @letter(other))
 }
 
-// Every hint comes from the same answer, so following them always leads to a win.
-fn Round.next_hint(self) -> Clue? {
+// An answer that the player is on the way to, or else the nearest that has the starred letters.
+fn Round.answer_to_hint(self) -> Pair {
+  claim @puzzle.answers.has(result)
+  claim if @could_win() { @leads_to(result) } else { has_all(result, @clues) }
+
+  nearest: read Pair? = @puzzle.answers.min_by(pair => {
+    misfits = @across.misfits(pair.across) + @down.misfits(pair.down)
+    (misfits > 0, not has_all(pair, @clues), misfits)
+  })
+
+  nearest else panic("a puzzle has answers")
+}
+
+fn Round.next_hint(self, answer: Pair) -> Clue? {
+  proved require @puzzle.answers.has(answer)
   claim if result is some(clue) {
-    clue.is_true_of(hinted_answer(@puzzle)) and @letter(clue.stripe) != clue.letter
+    clue.is_true_of(answer) and @letter(clue.stripe) != clue.letter
   } else {
-    @across.spells(hinted_answer(@puzzle).across) and @down.spells(hinted_answer(@puzzle).down)
+    @across.spells(answer.across) and @down.spells(answer.down)
   }
 
-  answer = @puzzle.answers_with_clue()[0]
   prove every position, letter in answer.across {
     clues_for(answer).has(Clue { stripe: Stripe { side: :across, position }, letter })
   }
@@ -290,9 +301,13 @@ fn Round.next_hint(self) -> Clue? {
 }
 
 pub fn Round.take_hint(edit self) {
-  // Until the answer is on the loom, a hint puts in one of its letters that wasn't there.
-  claim old @attempt() == hinted_answer(@puzzle) or any clue in @clues {
-    @letter(clue.stripe) == clue.letter and (old self).letter(clue.stripe) != clue.letter
+  // Until an answer is on the loom, a hint puts in a letter of one that wasn't there.
+  claim any pair in @puzzle.answers {
+    old @attempt() == pair or any clue: Clue {
+      clue.is_true_of(pair)
+        and @letter(clue.stripe) == clue.letter
+        and (old self).letter(clue.stripe) != clue.letter
+    }
   }
 
   claim every clue in old @clues { @clues.has(clue) }
@@ -303,8 +318,11 @@ pub fn Round.take_hint(edit self) {
     @could_win() and @across.keeps(old @across) and @down.keeps(old @down)
   }
 
-  clue = @next_hint() else return
-  if not @clues.has(clue) { @clues.push(clue) }
+  answer = @answer_to_hint()
+  clue = @next_hint(answer) else return
+
+  // Clear goes back to the starred letters, so a hint that's at odds with them gets no star.
+  if has_all(answer, @clues) and not @clues.has(clue) { @clues.push(clue) }
   @line_to_change(clue.stripe.side).put_back()
   @write(clue.stripe, clue.letter)
 }

@@ -100,8 +100,38 @@ test "whatever the player has done, hints lead to a win" (moves: List<Move>) {
     }
   }
 
-  for _ in 0..9 { round.take_hint() }
-  expect round.attempt() == pair("spool", "loom") and round.next_hint() is none
+  // Hints spell out the answer with the revealed letter, until the loom could become any answer.
+  answers: List<Text> = ["spool loom", "stool loom", "sheep peel"]
+  var hints = 0
+  while not answers.any(answer => fits(on_loom(round), answer)) {
+    round.take_hint()
+    hints += 1
+    expect hints <= 9 and round.clues.all(clue => clue.is_true_of(pair("spool", "loom")))
+  }
+
+  letters = on_loom(round)
+  for _ in hints..9 { round.take_hint() }
+  expect on_loom(round) == answers.first_where(answer => fits(letters, answer))
+  finished = copy round
+  round.take_hint()
+  expect round == finished
+}
+
+fn fits(letters: Str, answer: Str) -> Bool {
+  for i, letter in letters.bytes {
+    if letter != '_' and letter != answer[i] { return false }
+  }
+
+  true
+}
+
+test "hints replace a wrong word, and leave a right one whichever answer it's from" {
+  across = each("kitten", "mitten")
+  var round = Round(Swatch { level: :scarf, number: 4 }.puzzle())
+  round.pick(:across, word(across))
+  round.pick(:down, word("plant"))
+  for _ in 0..11 { round.take_hint() }
+  expect on_loom(round) == "{across} giant"
 }
 
 test "from any part of any answer, hints fill in just the blanks" (
