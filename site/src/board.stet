@@ -5,6 +5,7 @@ import ./letters { Letter, rgb }
 import ./paint { pen_of }
 import ./puzzle { Stripe }
 import ./swatch_picture { canvas_size, paint_swatch }
+import ./typing { entered }
 import ./words { Side, letters_in }
 
 pub view Board() {
@@ -48,20 +49,17 @@ view LetterBox(stripe: Stripe) {
       style.--dye="rgb({@dye.red} {@dye.green} {@dye.blue})"
       value={@letter?.capital() else ""}
       placeholder={game.round.carried(stripe)?.capital()}
-      on.input={type_in(stripe, value)}
+      on.input={type_in(stripe, value, event)}
       on.paste.prevent={fill_from(stripe, event.text)}
       on.keydown={press(stripe, event)}
     />
   </span>
 }
 
-fn type_in(stripe: Stripe, text: Str) {
+fn type_in(stripe: Stripe, text: Str, event: TextEvent) {
   if text.is_empty() { game.write(stripe, none) }
-  if text.char_count() == 1 { return fill_from(stripe, text) }
-
-  // A key that's typed into a full box lands on one side or the other of the letter that was there.
   before = game.round.letter(stripe)?.capital() else ""
-  fill_from(stripe, text.strip_prefix(before) else text.strip_suffix(before) else text)
+  fill_from(stripe, entered(before, text, event))
 }
 
 // Each letter goes in a box of its own, so a whole word can be typed or pasted.
