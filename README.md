@@ -95,7 +95,7 @@ It's all in site/src, with each file's tests and styles beside it.
 
 | Part | Files |
 |-|-|
-| Rules, with no vars or views | letters, words, vocabulary, pattern, puzzle, swatches, line, round, advice, fabric, progress, chest |
+| Rules, with no vars or views | letters, words, vocabulary, pattern, puzzle, swatches, line, round, advice, fabric, progress, chest, typing |
 | Painting | paint, swatch_picture, hanging |
 | State and links | game, sharing |
 | Views | app, puzzle_room, board, word_list, swatch_picker, free_loom, chest_room, keepsake, help |
