@@ -84,7 +84,7 @@ test "a word clashes if it repeats letters in the wrong places" {
 
 type Move = write(Side, u8, Letter?) | pick(Side, u8) | clear(Side) | carry(Side) | hint
 
-test "whatever the player has done, hints lead to a win" (moves: List<Move>) {
+fn round_after(moves: [Move]) -> Round {
   var round = sample_round()
   for move in moves {
     match move {
@@ -100,10 +100,28 @@ test "whatever the player has done, hints lead to a win" (moves: List<Move>) {
     }
   }
 
+  round
+}
+
+const sample_answers: List<Text> = ["spool loom", "stool loom", "sheep peel"]
+
+test "Carry over never rules out an answer that the loom could have become" (moves: List<Move>) {
+  for done in 0..=moves.size {
+    for side in Side.all {
+      var round = round_after(moves[..done])
+      possible = sample_answers.filter(answer => fits(on_loom(round), answer))
+      if round.can_carry_to(side) { round.carry_to(side) }
+      expect possible.all(answer => fits(on_loom(round), answer))
+    }
+  }
+}
+
+test "whatever the player has done, hints lead to a win" (moves: List<Move>) {
+  var round = round_after(moves)
+
   // Hints spell out the answer with the revealed letter, until the loom could become any answer.
-  answers: List<Text> = ["spool loom", "stool loom", "sheep peel"]
   var hints = 0
-  while not answers.any(answer => fits(on_loom(round), answer)) {
+  while not sample_answers.any(answer => fits(on_loom(round), answer)) {
     round.take_hint()
     hints += 1
     expect hints <= 9 and round.clues.all(clue => clue.is_true_of(pair("spool", "loom")))
@@ -111,7 +129,7 @@ test "whatever the player has done, hints lead to a win" (moves: List<Move>) {
 
   letters = on_loom(round)
   for _ in hints..9 { round.take_hint() }
-  expect on_loom(round) == answers.first_where(answer => fits(letters, answer))
+  expect on_loom(round) == sample_answers.first_where(answer => fits(letters, answer))
   finished = copy round
   round.take_hint()
   expect round == finished
