@@ -310,7 +310,13 @@ pub fn Round.take_hint(edit self) {
     }
   }
 
+  // No star is lost, and a player who has kept the starred letters gets another.
   claim every clue in old @clues { @clues.has(clue) }
+  claim if every clue in old @clues { (old self).letter(clue.stripe) == clue.letter } {
+    (any pair in @puzzle.answers { old @attempt() == pair }) or any clue in @clues {
+      @letter(clue.stripe) == clue.letter and (old self).letter(clue.stripe) != clue.letter
+    }
+  }
 
   // A player who's on the way to any answer loses no letter, and is still on the way to one.
   claim @puzzle == old @puzzle
