@@ -12,6 +12,24 @@ Chromium, and not with a real phone's keyboard.
     stet test           # runs the tests, which need Node 22.15 or later, and Chromium
     stet release        # writes the site to site/dist
 
+## Questions for the owner
+
+SPEC.md doesn't settle these. Each says what the page does today.
+
+1. **Should an unfinished swatch be remembered?** A reload, *Skip* or a change of size or number
+   drops its letters and hints without asking. They could be saved for each swatch.
+2. **How safe must the chest be?** A browser that's killed can lose its last minute of cloths and
+   wins, and so can one of two tabs that save in the same instant. `storage.records` would keep
+   them, but what's already saved would have to be moved there.
+3. **Should a damaged save be reported?** If one saved cloth can't be read, the whole chest shows as
+   empty, with no notice. The next save sets its text aside as `chest.unread`, which the page never
+   offers back. It could say so, and keep the cloths that it can read.
+4. **Should Undo put a removed cloth back in its place?** It returns at the top of the chest.
+5. **Should the dyes suit color-blind players?** With red-green blindness, H and K or E and U look
+   almost the same. The swatch has stitches and crosses to help, but a finished cloth doesn't.
+6. **Should a chest sample show every letter?** It stops short of the end of a very long word, so
+   ONOMATOPOEIA and ONOMATOPOEIC differ only in their titles until they're opened.
+
 ## How to play
 
 - **Puzzle.** Pick a word from each list, or type in the boxes round the swatch to search the 1,448
@@ -21,13 +39,13 @@ Chromium, and not with a real phone's keyboard.
 - **Hints** cost nothing. Each adds a letter of an answer that you're on the way to. If there's none,
   it's from the nearest answer that has the ★ letters. A hint gets a ★ too, and so outlasts *Clear*,
   unless its answer lacks one of those.
-- **Free loom.** Weave any two words of up to 12 letters. Accents are dropped, a letter such as ß is
-  spelled out, and anything else that isn't A to Z is left out.
+- **Free loom.** Weave any two words of up to 12 letters. Accents are dropped, and ß, æ and œ are
+  spelled out. Digits, punctuation, other alphabets and þ are left out.
 - **Chest.** Every cloth that you weave is kept here, right or wrong. Each can be saved as a picture
   or shared as a link.
 
-The browser remembers the chest, the solved swatches and the last one that you chose. It doesn't
-remember the letters or hints of an unfinished one.
+The browser remembers the chest, the solved swatches and the last one that you chose. Opening a
+link doesn't count as choosing.
 
 ## The rules that it keeps
 
