@@ -91,3 +91,12 @@ test "a full chest is shown twenty at a time" {
   tab.click("Show more")
   expect tab.count(css(".sample")) == 26 and not tab.is_visible("Show more")
 }
+
+test "the last Show more puts the focus on the cloth that it adds" {
+  set_time_limit(120s)
+  tab = open_game()
+  for letter in Letter.all[..21] { weave_freely(tab, letter.name, "wool") }
+  tab.click("Chest (21)")
+  tab.press_in("Show more", "enter")
+  expect tab.is_focused("A × WOOL")
+}
