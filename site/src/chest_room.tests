@@ -100,3 +100,22 @@ test "the last Show more puts the focus on the cloth that it adds" {
   tab.press_in("Show more", "enter")
   expect tab.is_focused("A × WOOL")
 }
+
+test "every Show more puts the focus on the first cloth that it adds, however it's pressed" {
+  set_time_limit(120s)
+  (size, key) = each((40, some("enter")), (43, some("space")), (61, none))
+  var full = Chest()
+  for i in 0..size {
+    full.keep(Cloth { pair: Pair { across: [Letter.all[i % 26]], down: [Letter.all[i / 26]] } })
+  }
+
+  tab = open_game()
+  tab.store(:local, "chest", json.encode(full))
+  tab.click("Chest ({size})")
+  for shown in 20..size by 20 {
+    if key is some(name) { tab.press_in("Show more", name) } else { tab.click("Show more") }
+    expect tab.is_focused(css(".sample:nth-child({shown + 1})"))
+  }
+
+  expect tab.count(css(".sample")) == size
+}
