@@ -42,7 +42,7 @@ SPEC.md doesn't settle these. Each says what the page does today.
 - **Free loom.** Weave any two words of up to 12 letters. Accents are dropped, and ß, æ and œ are
   spelled out. Digits, punctuation, other alphabets and þ are left out.
 - **Chest.** Every cloth that you weave is kept here, right or wrong. Each can be saved as a picture
-  or shared as a link.
+  or shared as a link. *Show more* puts the focus on the first cloth that it adds.
 
 The browser remembers the chest, the solved swatches and the last one that you chose. Opening a
 link doesn't count as choosing.

@@ -30,6 +30,11 @@ pub view ChestRoom() {
   var limit = samples_at_a_time
   var opened: Pair? = none
 
+  fn show_more() {
+    Window.focus_match(".sample", @limit)
+    @limit += samples_at_a_time
+  }
+
   <section class="stack" tabindex="-1">
     <h2>"Your chest"</h2>
     if @cloths.is_empty() {
@@ -43,7 +48,7 @@ pub view ChestRoom() {
       }
     </div>
     if @cloths.size > @limit {
-      <button on.click={@limit += samples_at_a_time}>"Show more"</button>
+      <button on.click={show_more()}>"Show more"</button>
     }
     if @cloths.first_where(kept => kept.pair == @opened) is some(cloth) {
       <Unfolded cloth={cloth} on.close={@opened = none}/>
