@@ -91,7 +91,10 @@ wherever they aren't proved.
   crossing of one saved picture, apart from a strip round its label, and at scattered crossings of
   the hanging cloth and the chest's samples. It's also only tested that each attempt reaches the
   chest, has a star only if it won, and outlasts a reload.
-- *Not checked:* A saved picture's label, and the rod, shuttle and fringe.
+- *Proved of a saved picture:* Before it's offered, the code that paints its label has been given
+  the pair's two words, across first. The painting is only tested: one label is read back from its
+  file, by the shapes of its words.
+- *Not checked:* The rod, shuttle and fringe.
 
 **The game's help never leads away from a win.**
 

@@ -6,7 +6,7 @@ import ./fabric { tartan }
 import ./hanging { Hanging }
 import ./paint { pen_of, picture_of }
 import ./sharing
-import ./words { Pair, spell }
+import ./words { Pair, capitals, spell }
 
 const picture_size = 1800
 const picture_gauge = 4
@@ -27,6 +27,10 @@ pub view Keepsake(pair: Pair) {
 }
 
 fn save_picture(pair: Pair) {
+  // No picture is saved without a label, and that names its pair, across first.
+  claim before Files.download(_) { sew_on_label returned _ }
+  claim before sew_on_label(_, title) { title == "{capitals(pair.across)} × {capitals(pair.down)}" }
+
   name = "tartan-{spell(pair.across)}-{spell(pair.down)}.png"
   threads = picture_size / picture_gauge
   canvas = picture_of(tartan(pair, threads, threads), picture_gauge)

@@ -1,4 +1,5 @@
-import test_tabs { becomes_true, css }
+import test_tabs { BrowserTab, becomes_true, css }
+import ./label_reader { InkedWord, words_on_label }
 import ./plain_cloth { PlainCloth }
 import ./playing { open_game, weave, weave_freely }
 import ./png_reader { read_png }
@@ -33,6 +34,31 @@ test "a saved picture is its own pair's cloth, thread by thread" {
       }
     }
   }
+}
+
+fn label_of(tab: BrowserTab, across: Str, down: Str) -> List<InkedWord> {
+  earlier = tab.downloads().size
+  weave_freely(tab, across, down)
+  tab.click("Save picture")
+  expect becomes_true(10s, () => tab.downloads().size > earlier)
+  words_on_label(read_png(tab.downloads()[earlier].body))
+}
+
+test "a saved picture's label names its pair, across first" {
+  set_time_limit(240s)
+  tab = open_game()
+
+  // Fonts differ from one machine to the next, so each word's look is learned from a label that
+  // has it on both sides, where their order can't be wrong.
+  (squirrels, crumbles) =
+    (label_of(tab, "squirrel", "squirrel"), label_of(tab, "crumble", "crumble"))
+  expect (squirrels.size, crumbles.size) == (3, 3)
+  known = [("SQUIRREL", squirrels[0]), ("×", squirrels[1]), ("CRUMBLE", crumbles[0])]
+  words = label_of(tab, "squirrel", "crumble").map(word => {
+    known.filter(((_, look)) => word.looks_like(look)).map(((name, _)) => "{name}").join(" or ")
+  })
+
+  expect words.join(" ") == "SQUIRREL × CRUMBLE"
 }
 
 test "a shared cloth opens on the free loom" {
