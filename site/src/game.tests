@@ -21,3 +21,81 @@ test "an unfinished swatch comes back with its hints, its picked word and its se
   tab.click("Chest")
   expect tab.has_text(css(".empty"), "Nothing here yet.")
 }
+
+// There are few swatches to go to, so that the same ones come up again.
+type Place = first | second | scarf
+type Way = reload | next | choose(Place) | link(Place)
+type Play = write(Side, u8, Letter?) | pick(Side) | clear(Side) | carry(Side) | hint | weave
+type Plays = List<Play> where it.size <= 4
+type Visits = List<(Plays, Way)> where it.size <= 4
+
+table swatch_at(place: Place) -> Swatch {
+  :first  => Swatch { level: :ribbon, number: 1 }
+  :second => Swatch { level: :ribbon, number: 2 }
+  :scarf  => Swatch { level: :scarf, number: 1 }
+}
+
+fn press_if_enabled(tab: BrowserTab, button: Str) {
+  if tab.count(button) == 1 and tab.is_enabled(button) { tab.click(button) }
+}
+
+fn play(tab: BrowserTab, move: Play) {
+  match move {
+    :write(side, at, letter) =>
+      tab.press_in("{side.title} letter {at % 4 + 1}", letter?.name else "delete")
+    :pick(side) => press_if_enabled(tab, css("#words-{side.name} button:first-child"))
+    :clear(side) => tab.click("Clear {side.name}")
+    :carry(side) => press_if_enabled(tab, "Carry over to the word {side.name}")
+    :hint => press_if_enabled(tab, "Hint")
+    :weave => press_if_enabled(tab, "Weave it")
+  }
+}
+
+fn go(tab: BrowserTab, way: Way) {
+  match way {
+    :reload => tab.reload()
+    :next => for button in ["Skip", "Next swatch"] { press_if_enabled(tab, button) }
+    :choose(place) => {
+      tab.click(swatch_at(place).level.title)
+      tab.type("Swatch", tab.texts(css("option"))[swatch_at(place).number - 1])
+    }
+    :link(place) => tab.visit("/{sharing.swatch_query(swatch_at(place))}")
+  }
+}
+
+fn link_to_open_swatch(tab: BrowserTab) -> Text {
+  size = tab.texts(css(".segmented [aria-pressed=true]"))[0].lower_ascii()
+  "/?size={size}&swatch={tab.value("Swatch")}"
+}
+
+// The letters, the number of stars, the picked words and what the searches found.
+fn look_of_loom(tab: BrowserTab) -> Text {
+  lists = tab.texts(css(".tally, .words [aria-pressed=true], .words button:last-child"))
+  "{both_words(tab)}, {tab.count(css(".revealed"))} stars, {lists.join(", ")}"
+}
+
+test "whatever is done and however it's left, each swatch opens as it was" (visits: Visits) {
+  set_time_limit(240s)
+  tab = open_game()
+  var left = Map<Text, Text>()
+  for (moves, way) in visits {
+    for move in moves { play(tab, move) }
+    left[link_to_open_swatch(tab)] = look_of_loom(tab)
+    rooms = tab.texts(css("[role=tab]"))
+    go(tab, way)
+    if left.get(link_to_open_swatch(tab)) is some(look) {
+      expect look_of_loom(tab) == look
+    } else {
+      expect both_words(tab).replace("_", "").trim().size == 1 and tab.count(css(".revealed")) == 1
+    }
+
+    // Opening a swatch adds nothing to the chest.
+    expect tab.texts(css("[role=tab]")) == rooms
+  }
+
+  for link, look in left {
+    tab.visit(link)
+    expect look_of_loom(tab) == look
+    expect tab.is_visible("Two words made this cloth. Yours will hang here.")
+  }
+}
