@@ -16,8 +16,6 @@ Chromium, and not with a real phone's keyboard.
 
 SPEC.md doesn't settle these. Each says what the page does today.
 
-1. **Should an unfinished swatch be remembered?** A reload, *Skip* or a change of size or number
-   drops its letters and hints without asking. They could be saved for each swatch.
 2. **How safe must the chest be?** A browser that's killed can lose its last minute of cloths and
    wins, and so can one of two tabs that save in the same instant. `storage.records` would keep
    them, but what's already saved would have to be moved there.
@@ -44,8 +42,15 @@ SPEC.md doesn't settle these. Each says what the page does today.
 - **Chest.** Every cloth that you weave is kept here, right or wrong. Each can be saved as a picture
   or shared as a link. *Show more* puts the focus on the first cloth that it adds.
 
-The browser remembers the chest, the solved swatches and the last one that you chose. Opening a
-link doesn't count as choosing.
+## What the browser remembers
+
+- **Each swatch** opens as it was last left, solved or not: its letters, its ★ letters, any picked
+  word and the search behind it. Opening one weaves nothing and shows no verdict. Each tab has its own
+  loom, and if two change one swatch, it next opens as the later change left it. A swatch whose save
+  can't be read, or breaks the game's rules, opens fresh.
+- **The last swatch that you chose** opens on your next visit. A link names only a swatch, and
+  opening one doesn't count as choosing.
+- **The chest and the solved swatches** are remembered too.
 
 ## The rules that it keeps
 

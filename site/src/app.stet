@@ -3,6 +3,7 @@ import widgets/toasts
 import widgets/tooltips
 import ./chest_room { ChestRoom }
 import ./free_loom { FreeLoom }
+import ./game
 import ./help { Help }
 import ./puzzle_room { PuzzleRoom }
 import ./sharing
@@ -36,7 +37,7 @@ view Page() {
     <main>
       <tabs.Panel id="rooms">
         match @room {
-          :puzzle => <PuzzleRoom/>
+          :puzzle => if game.is_ready { <PuzzleRoom/> }
           :free_loom => <FreeLoom/>
           :chest => <ChestRoom/>
         }

@@ -7,7 +7,7 @@ import ./letters { Letter }
 import ./pattern { Verdict }
 import ./progress { Progress }
 import ./puzzle { Stripe }
-import ./round { Round }
+import ./round { Round, SavedRound }
 import ./sharing
 import ./swatches { Level, Swatch }
 import ./vocabulary
@@ -18,8 +18,20 @@ pub data Attempt { pair: Pair, verdict: Verdict }
 live saved = storage.slot("progress", Progress {})
 pub live progress = @saved.value
 
+// Each swatch that's been played, as it was last left in any tab.
+live rounds = storage.records<SavedRound>("rounds")
+
 pub var swatch = sharing.linked_swatch() else @progress.last_opened
 pub var round = Round(@swatch.puzzle())
+
+// A move that came before the saved round had been read would be saved over it.
+pub var is_ready = false
+
+task resume {
+  await until not @rounds.is_loading
+  @round = round_as_left(@swatch)
+  @is_ready = true
+}
 
 // The last attempt that was woven for this swatch.
 pub var woven: Attempt? = none
@@ -33,9 +45,15 @@ tested claim if @woven is some(attempt) {
   (attempt.verdict == :wins) == @round.puzzle.answers.has(attempt.pair)
 }
 
+fn round_as_left(chosen: Swatch) -> Round {
+  puzzle = chosen.puzzle()
+  left = @rounds.all.get(chosen.key()) else return Round(puzzle)
+  Round.restore(puzzle, left, vocabulary.listed) else Round(puzzle)
+}
+
 pub fn open(chosen: Swatch) {
   @swatch = chosen
-  @round = Round(chosen.puzzle())
+  @round = round_as_left(chosen)
   @woven = none
   @saved.change(it => it.last_opened = chosen)
   router.replace(sharing.swatch_query(chosen))
@@ -47,15 +65,24 @@ pub fn open_level(level: Level) {
 
 pub fn open_next() { open(@progress.after(@swatch)) }
 
-pub fn write(stripe: Stripe, letter: Letter?) { @round.write(stripe, letter) }
+// A move that changes nothing isn't saved, so it can't undo another tab's.
+fn make_move(move: fn(edit Round)) {
+  var moved = @round
+  move(edit moved)
+  if moved == @round { return }
+  @rounds.set(@swatch.key(), moved.saved())
+  @round = moved
+}
 
-pub fn pick(side: Side, word: Word) { @round.pick(side, word) }
+pub fn write(stripe: Stripe, letter: Letter?) { make_move(it => it.write(stripe, letter)) }
 
-pub fn clear(side: Side) { @round.clear(side) }
+pub fn pick(side: Side, word: Word) { make_move(it => it.pick(side, word)) }
 
-pub fn carry_to(side: Side) { @round.carry_to(side) }
+pub fn clear(side: Side) { make_move(it => it.clear(side)) }
 
-pub fn take_hint() { @round.take_hint() }
+pub fn carry_to(side: Side) { make_move(it => it.carry_to(side)) }
+
+pub fn take_hint() { make_move(it => it.take_hint()) }
 
 pub fn weave() {
   pair = @round.attempt() else return

@@ -1,3 +1,4 @@
+import random
 import test_tabs { BrowserTab, css }
 import ./playing { boxes, open_game, type_word }
 
@@ -22,12 +23,81 @@ test "an unfinished swatch comes back with its hints, its picked word and its se
   expect tab.has_text(css(".empty"), "Nothing here yet.")
 }
 
+test "of two tabs' changes to a swatch the later stands, and looking at it isn't a change" {
+  set_time_limit(120s)
+  (one, other, idle) = (open_game(), open_game(), open_game())
+  one.click("Hint")
+  other.click("DOOR")
+  idle.click("Clear down")
+  idle.click("Skip")
+  idle.type("Swatch", "No. 1")
+  one.reload()
+  for tab in [one, other, idle] { expect both_words(tab) == "_____ DOOR" }
+}
+
+test "playing a linked swatch doesn't count as choosing it" {
+  set_time_limit(120s)
+  tab = open_game()
+  tab.click("Skip")
+  tab.visit("/?size=scarf&swatch=4")
+  tab.click("MITTEN")
+  tab.visit("/")
+  expect link_to_open_swatch(tab) == "/?size=ribbon&swatch=2"
+}
+
+test "a swatch whose save is damaged or breaks the rules opens fresh, and no other does" {
+  set_time_limit(120s)
+  tab = open_game("/?size=ribbon&swatch=2")
+  type_word(tab, "Across", "z")
+  tab.type("Swatch", "No. 1")
+  for button in ["Hint", "BEAR"] { tab.click(button) }
+  whole = tab.stored_file("rounds/ribbon-1")?.text() else panic("it wasn't saved")
+  for (part, damaged) in [
+    (`"across":{`, `"across":`),                                    // It isn't JSON.
+    (`"letter":"b"`, `"letter":"p"`),                               // The stars are of two answers.
+    (`"position":0`, `"position":9`),                               // A star is off the loom.
+    (`{"stripe":{"side":"down","position":3},"letter":"r"},`, ""),  // The first star is missing.
+    (`"b",null,null,null,null`, `"b",null`),                        // There are too few boxes.
+    (`"b","e","a","r"`, `"b","x","a","r"`),                         // The pick isn't listed.
+    (`"b","e","a","r"`, `"w","o","o","l"`),                         // The search doesn't find it.
+    (`"b","e","a","r"`, `"b",null,"a","r"`),                        // It has a gap.
+  ] {
+    expect whole.contains(part)
+    tab.store_file("rounds/ribbon-1", whole.replace(part, damaged).bytes)
+    tab.reload()
+    expect both_words(tab) == "_____ ___R" and tab.count(css(".revealed")) == 1
+  }
+
+  tab.click("Skip")
+  expect both_words(tab) == "Z___R ____"
+}
+
 // There are few swatches to go to, so that the same ones come up again.
 type Place = first | second | scarf
 type Way = reload | next | choose(Place) | link(Place)
 type Play = write(Side, u8, Letter?) | pick(Side) | clear(Side) | carry(Side) | hint | weave
-type Plays = List<Play> where it.size <= 4
-type Visits = List<(Plays, Way)> where it.size <= 4
+
+// Every way of leaving comes up, in a random order, and each after a few random moves.
+fn drawn_visits(seed: u64) -> List<(List<Play>, Way)> {
+  var rng = random.new(seed), visits = List<(List<Play>, Way)>()
+  var ways: List<Way> = [:reload, :next, :reload, :next]
+  for place in Place.all { ways.extend([:choose(place), :link(place)]) }
+  rng.shuffle(edit ways)
+  for way in ways {
+    var moves: List<Play> = [:hint, :weave]
+    for side in Side.all {
+      moves.push(:write(side, u8(rng.below(4)), Letter.all[rng.below(26)]))
+      moves.push(:write(side, u8(rng.below(4)), none))
+      moves.extend([:pick(side), :clear(side), :carry(side)])
+    }
+
+    rng.shuffle(edit moves)
+    moves.truncate(rng.below(6))
+    visits.push((moves, way))
+  }
+
+  visits
+}
 
 table swatch_at(place: Place) -> Swatch {
   :first  => Swatch { level: :ribbon, number: 1 }
@@ -74,8 +144,9 @@ fn look_of_loom(tab: BrowserTab) -> Text {
   "{both_words(tab)}, {tab.count(css(".revealed"))} stars, {lists.join(", ")}"
 }
 
-test "whatever is done and however it's left, each swatch opens as it was" (visits: Visits) {
+test "whatever is done and however it's left, each swatch opens as it was" {
   set_time_limit(240s)
+  visits = drawn_visits(each(1, 2, 3, 4))
   tab = open_game()
   var left = Map<Text, Text>()
   for (moves, way) in visits {

@@ -1,4 +1,5 @@
 // One of the two words, while the player is working on it.
+import json { Json }
 import ./letters { Letter }
 import ./words { Word }
 
@@ -30,6 +31,32 @@ pub fn Line.new(length: Size) -> Line {
 
   blanks: List<Letter?> = List.filled(length, none)
   Line { letters: blanks, search: blanks }
+}
+
+// A line as the browser keeps it. It may have been damaged there, so it has no rules of its own.
+pub data SavedLine { letters: List<Letter?>, search: List<Letter?> }
+SavedLine is Json
+
+pub fn Line.saved(self) -> SavedLine { SavedLine { letters: @letters, search: @search } }
+
+// The letters are the search itself, or else a word from the list that it finds.
+pub spec fn Line.is_typed_or_picked(self, listed: [Word]) -> Bool {
+  @letters == @search or any word in listed {
+    @spells(word) and every i in 0..word.size { @search[i] is none or @search[i] == word[i] }
+  }
+}
+
+// This is none for a line that nobody could have typed or picked.
+pub fn Line.restore(saved: SavedLine, listed: [Word]) -> Line? {
+  claim if result is some(line) { line.saved() == saved and line.is_typed_or_picked(listed) }
+  claim every line: Line {
+    if line.saved() == saved and line.is_typed_or_picked(listed) { result == line }
+  }
+
+  if saved.letters == saved.search { return Line { letters: saved.letters, search: saved.search } }
+  if saved.letters.size != saved.search.size or saved.letters.has(none) { return none }
+  picked = Line { letters: saved.letters, search: saved.search }
+  if picked.candidates(listed).has(try picked.word()) { picked } else { none }
 }
 
 pub fn Line.write(edit self, position: Size, letter: Letter?) {

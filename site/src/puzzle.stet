@@ -1,4 +1,5 @@
 // A puzzle is a pattern that few pairs can make, and one letter that narrows them further.
+import json { Json }
 import ./letters { Letter }
 import ./pattern { Pattern, is_answer, reproduces }
 import ./words { Pair, Side, Word }
@@ -12,6 +13,9 @@ pub data Stripe { side: Side, position: Size }
 pub fn Stripe.title(self) -> Text { "{@side.title} letter {@position + 1}" }
 
 pub data Clue { stripe: Stripe, letter: Letter }
+
+Stripe is Json
+Clue is Json
 
 pub fn Clue.is_true_of(self, pair: Pair) -> Bool {
   spec word = if @stripe.side == :across { pair.across } else { pair.down }

@@ -1,6 +1,7 @@
 // A puzzle in play: the letters that are on the loom, and how they compare with the pattern.
+import json { Json }
 import ./letters { Letter }
-import ./line { Line }
+import ./line { Line, SavedLine }
 import ./pattern { reproduces }
 import ./puzzle { Clue, Puzzle, Stripe, clues_for }
 import ./words { Pair, Side, Word }
@@ -40,6 +41,38 @@ pub fn Round.new(puzzle: Puzzle) -> Round {
   round.clear(:across)
   round.clear(:down)
   round
+}
+
+// A round as the browser keeps it. The puzzle is left out, since it's worked out from its number.
+pub data SavedRound { clues: List<Clue>, across: SavedLine, down: SavedLine }
+SavedRound is Json
+
+pub fn Round.saved(self) -> SavedRound {
+  SavedRound { clues: @clues, across: @across.saved(), down: @down.saved() }
+}
+
+// This is none if what was saved breaks the game's rules.
+pub fn Round.restore(puzzle: Puzzle, saved: SavedRound, listed: [Word]) -> Round? {
+  claim if result is some(round) {
+    round.puzzle == puzzle and round.saved() == saved and round.is_typed_or_picked(listed)
+  }
+
+  across = try Line.restore(saved.across, listed)
+  down = try Line.restore(saved.down, listed)
+  if across.letters.size != puzzle.pattern.length(:across) { return none }
+  if down.letters.size != puzzle.pattern.length(:down) { return none }
+  if not saved.clues.has(puzzle.clue) { return none }
+  if not puzzle.answers.any(pair => has_all(pair, saved.clues)) { return none }
+  Round { puzzle, clues: saved.clues, across, down }
+}
+
+pub spec fn Round.is_typed_or_picked(self, listed: [Word]) -> Bool {
+  @line(:across).is_typed_or_picked(listed) and @line(:down).is_typed_or_picked(listed)
+}
+
+pub proof fn a_round_comes_back_as_it_was_left(round: Round, listed: [Word]) {
+  require round.is_typed_or_picked(listed)
+  claim Round.restore(round.puzzle, round.saved(), listed) == round
 }
 
 pub fn Round.line(self, side: Side) -> read Line {

@@ -103,6 +103,12 @@ fn round_after(moves: [Move]) -> Round {
   round
 }
 
+test "whatever the player has done, the round reads back from its saved text" (moves: List<Move>) {
+  round = round_after(moves)
+  saved = json.decode<SavedRound>(json.encode(round.saved()))
+  expect Round.restore(round.puzzle, saved, few_words()) == round
+}
+
 const sample_answers: List<Text> = ["spool loom", "stool loom", "sheep peel"]
 
 test "Carry over never rules out an answer that the loom could have become" (moves: List<Move>) {

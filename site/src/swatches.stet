@@ -28,6 +28,9 @@ pub fn Level.swatches(self) -> List<Swatch> {
   List.filled_by(swatches_per_level, i => Swatch { level: self, number: i + 1 })
 }
 
+// What's saved about a swatch is kept under this name.
+pub fn Swatch.key(self) -> Text { "{@level.name}-{@number}" }
+
 // The tests try every swatch, to see that the search ends with a puzzle.
 pub fn Swatch.puzzle(self) -> Puzzle {
   var rng = random.stream(Int(@level), @number)

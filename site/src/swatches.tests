@@ -73,3 +73,7 @@ test "all 200 swatches are the ones that were first dealt" {
   expect lines.size == 200 and all_swatches.size == 200
   for i, swatch in all_swatches { expect summary(swatch) == lines[i] }
 }
+
+test "no two swatches are saved under one key" {
+  expect Set.of(all_swatches.map(swatch => swatch.key())).size == 200
+}

@@ -17,6 +17,8 @@ pub table Side | title: Str {
   down         | "Down"
 }
 
+Side is Json
+
 pub fn Pair.word(self, side: Side) -> [Letter] {
   match side {
     :across => @across
