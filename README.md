@@ -37,6 +37,9 @@ SPEC.md doesn't settle these. Each says what the page does today.
 - **Hints** cost nothing. Each adds a letter of an answer that you're on the way to. If there's none,
   it's from the nearest answer that has the ★ letters. A hint gets a ★ too, and so outlasts *Clear*,
   unless its answer lacks one of those.
+- **Start over** puts this swatch back to its one revealed letter, and takes down any verdict with
+  its cloth. It leaves the chest, the solved marks and other swatches alone, and is disabled when it
+  would change nothing.
 - **Free loom.** Weave any two words of up to 12 letters. Accents are dropped, and ß, æ and œ are
   spelled out. Digits, punctuation, other alphabets and þ are left out.
 - **Chest.** Every cloth that you weave is kept here, right or wrong. Each can be saved as a picture

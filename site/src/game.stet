@@ -39,6 +39,7 @@ pub var woven: Attempt? = none
 // A verdict is shown only while its words are still on the loom.
 pub live judged = if @woven?.pair == @round.attempt() { @woven } else { none }
 pub live is_won = @judged?.verdict == :wins
+pub live can_start_over = @round != Round(@round.puzzle) or @woven is not none
 
 // After every event in a page test, the verdict agrees with the answers of the swatch that's open.
 tested claim if @woven is some(attempt) {
@@ -83,6 +84,11 @@ pub fn clear(side: Side) { make_move(it => it.clear(side)) }
 pub fn carry_to(side: Side) { make_move(it => it.carry_to(side)) }
 
 pub fn take_hint() { make_move(it => it.take_hint()) }
+
+pub fn start_over() {
+  make_move(it => it = Round(it.puzzle))
+  @woven = none
+}
 
 pub fn weave() {
   pair = @round.attempt() else return

@@ -23,6 +23,55 @@ test "an unfinished swatch comes back with its hints, its picked word and its se
   expect tab.has_text(css(".empty"), "Nothing here yet.")
 }
 
+test "a solved swatch comes back with no verdict, and Start over leaves its win and its cloth" {
+  set_time_limit(120s)
+  tab = open_game()
+  while tab.is_enabled("Hint") { tab.click("Hint") }
+  tab.click("Weave it")
+  tab.reload()
+  expect both_words(tab) == "BRIDE BEER" and tab.is_visible("Every square fits. Weave it!")
+  tab.click("Start over")
+  tab.reload()
+  expect both_words(tab) == "_____ ___R" and tab.count(css(".revealed")) == 1
+  expect tab.is_disabled("Start over") and tab.texts(css(".score")) == ["1 of 50 solved"]
+  tab.click("Chest (1)")
+  expect tab.texts(css(".sample")) == ["BRIDE × BEER ★ Solved Ribbon No. 1"]
+}
+
+test "Start over takes away the verdict, leaves other swatches, and needs something to change" {
+  set_time_limit(120s)
+  tab = open_game("/?size=ribbon&swatch=2")
+  type_word(tab, "Across", "z")
+  tab.type("Swatch", "No. 1")
+  for is_picked in [true, false] {
+    tab.click("BEER")
+    expect tab.is_enabled("Start over") == is_picked
+  }
+
+  for button in ["BRIDE", "BEER", "Weave it", "Start over", "BRIDE", "BEER"] { tab.click(button) }
+  expect tab.is_visible("Every square fits. Weave it!")
+
+  // The loom is bare again, but the cloth's caption still gives the verdict.
+  for button in ["Weave it", "BRIDE", "BEER", "Start over"] { tab.click(button) }
+  expect tab.is_visible("Two words made this cloth. Yours will hang here.")
+  expect tab.is_disabled("Start over")
+  tab.click("Next swatch")
+  expect both_words(tab) == "Z___R ____"
+}
+
+test "Start over fits beside the other buttons, from a phone to a desktop" {
+  set_time_limit(120s)
+  tab = open_game()
+  for button in ["BRIDE", "BEER", "Weave it"] { tab.click(button) }
+  for width in [320, 390, 710, 1130] {
+    tab.resize(width, 700)
+    button = tab.bounding_box("Start over")
+    expect button.x >= 0.0 and button.x + button.width <= F64(width)
+    expect not tab.overflows_horizontally("Start over")
+    expect tab.bounding_boxes(css(".actions button")).count(box => box.overlaps(button)) == 1
+  }
+}
+
 test "of two tabs' changes to a swatch the later stands, and looking at it isn't a change" {
   set_time_limit(120s)
   (one, other, idle) = (open_game(), open_game(), open_game())
@@ -75,7 +124,15 @@ test "a swatch whose save is damaged or breaks the rules opens fresh, and no oth
 // There are few swatches to go to, so that the same ones come up again.
 type Place = first | second | scarf
 type Way = reload | next | choose(Place) | link(Place)
-type Play = write(Side, u8, Letter?) | pick(Side) | clear(Side) | carry(Side) | hint | weave
+
+type Play =
+  | write(Side, u8, Letter?)
+  | pick(Side)
+  | clear(Side)
+  | carry(Side)
+  | hint
+  | weave
+  | start_over
 
 // Every way of leaving comes up, in a random order, and each after a few random moves.
 fn drawn_visits(seed: u64) -> List<(List<Play>, Way)> {
@@ -84,7 +141,7 @@ fn drawn_visits(seed: u64) -> List<(List<Play>, Way)> {
   for place in Place.all { ways.extend([:choose(place), :link(place)]) }
   rng.shuffle(edit ways)
   for way in ways {
-    var moves: List<Play> = [:hint, :weave]
+    var moves: List<Play> = [:hint, :weave, :start_over]
     for side in Side.all {
       moves.push(:write(side, u8(rng.below(4)), Letter.all[rng.below(26)]))
       moves.push(:write(side, u8(rng.below(4)), none))
@@ -118,6 +175,7 @@ fn play(tab: BrowserTab, move: Play) {
     :carry(side) => press_if_enabled(tab, "Carry over to the word {side.name}")
     :hint => press_if_enabled(tab, "Hint")
     :weave => press_if_enabled(tab, "Weave it")
+    :start_over => press_if_enabled(tab, "Start over")
   }
 }
 

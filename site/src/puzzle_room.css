@@ -36,6 +36,7 @@
 }
 
 .actions button { width: 100%; min-height: 2.6rem; }
+.actions .start-over { grid-column: 1 / -1; justify-self: center; width: auto; }
 
 /* The lists are as tall as what's beside them, and scroll. */
 .lists {

@@ -77,6 +77,14 @@ view Actions() {
     <button type="button" class.primary={game.is_won} on.click={open_next()}>
       if game.progress.solved.has(game.swatch) { "Next swatch" } else { "Skip" }
     </button>
+    <button
+      type="button"
+      class="ghost start-over"
+      disabled={not game.can_start_over}
+      on.click={game.start_over()}
+    >
+      <Icon name={icons.rotate_ccw}/>"Start over"
+    </button>
   </div>
 }
 
