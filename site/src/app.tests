@@ -1,5 +1,5 @@
-import test_tabs { css }
-import ./playing { open_game, weave, weave_freely }
+import test_tabs { BrowserTab, css }
+import ./playing { chest_of, open_game, remove, weave, weave_freely }
 
 with test_tabs
 
@@ -25,6 +25,30 @@ test "the game can be won when what was saved is damaged, or nothing can be save
   tab.set_storage_full(each(false, true))
   weave(tab, "BRIDE", "BEER")
   expect tab.is_visible("A perfect match! BRIDE × BEER weaves this swatch.")
+}
+
+// A browser that's killed may lose any text that it hadn't yet written to its disk.
+fn kill_and_reopen(tab: BrowserTab) {
+  for key in tab.stored_keys(:local) { tab.store(:local, key, none, is_heard: false) }
+  tab.reload()
+}
+
+test "every kind of change to the chest or the wins outlasts a killed browser" {
+  set_time_limit(120s)
+  tab = open_game()
+  weave(tab, "BRIDE", "BEER")
+  kill_and_reopen(tab)
+  weave(tab, "OTTER", "DOOR")
+  kill_and_reopen(tab)
+  for (across, down) in [("ada", "alan"), ("bride", "beer")] { weave_freely(tab, across, down) }
+  kill_and_reopen(tab)
+  expect chest_of(tab) == ["BRIDE × BEER ★ Solved Ribbon No. 1", "ADA × ALAN", "OTTER × DOOR"]
+  remove(tab, "BRIDE × BEER")
+  tab.click("Undo")
+  remove(tab, "ADA × ALAN")
+  kill_and_reopen(tab)
+  expect tab.texts(css(".score")) == ["1 of 50 solved"]
+  expect chest_of(tab) == ["BRIDE × BEER ★ Solved Ribbon No. 1", "OTTER × DOOR"]
 }
 
 test "random use never breaks the page" {

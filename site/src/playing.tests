@@ -30,3 +30,15 @@ pub fn weave_freely(tab: BrowserTab, across: Str, down: Str) {
   tab.type("Word down", down)
   tab.click("Weave")
 }
+
+// Goes to the chest, and gives each cloth's title and star.
+pub fn chest_of(tab: BrowserTab) -> List<Text> {
+  tab.click(css("[role=tab]", showing: "Chest"))
+  tab.texts(css(".sample"))
+}
+
+pub fn remove(tab: BrowserTab, title: Str) {
+  _ = chest_of(tab)
+  tab.click(css(".sample b", text: title))
+  tab.click("Remove")
+}
