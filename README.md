@@ -16,9 +16,6 @@ Chromium, and not with a real phone's keyboard.
 
 SPEC.md doesn't settle these. Each says what the page does today.
 
-2. **How safe must the chest be?** A browser that's killed can lose its last minute of cloths and
-   wins, and so can one of two tabs that save in the same instant. `storage.records` would keep
-   them, but what's already saved would have to be moved there.
 3. **Should a damaged save be reported?** If one saved cloth can't be read, the whole chest shows as
    empty, with no notice. The next save sets its text aside as `chest.unread`, which the page never
    offers back. It could say so, and keep the cloths that it can read.
@@ -53,7 +50,10 @@ SPEC.md doesn't settle these. Each says what the page does today.
   can't be read, or breaks the game's rules, opens fresh.
 - **The last swatch that you chose** opens on your next visit. A link names only a swatch, and
   opening one doesn't count as choosing.
-- **The chest and the solved swatches** are remembered too.
+- **Cloths and wins** outlast a killed browser, and two tabs that weave in the same instant. Each
+  is a record of its own, which is on disk a moment after it's made.
+- **Old saves,** under "chest" and "progress", carry over with their order and stars. They're read
+  on every visit and never written. A cloth that's removed from one is marked, and stays removed.
 
 ## The rules that it keeps
 

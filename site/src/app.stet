@@ -5,6 +5,7 @@ import ./chest_room { ChestRoom }
 import ./free_loom { FreeLoom }
 import ./game
 import ./help { Help }
+import ./kept
 import ./puzzle_room { PuzzleRoom }
 import ./sharing
 
@@ -29,7 +30,7 @@ view Page() {
       >
         view label(tab) {
           {tab.title}
-          if tab == :chest and not chest_room.cloths.is_empty() { " ({chest_room.cloths.size})" }
+          if tab == :chest and not kept.cloths.is_empty() { " ({kept.cloths.size})" }
         }
       </tabs.Tabs>
       <Help/>

@@ -1,11 +1,11 @@
 // The screen that shows every cloth that's been kept.
 import browser
-import storage
 import widgets/dialog
 import widgets/toasts
-import ./chest { Chest, Cloth }
+import ./chest { Cloth }
 import ./fabric { gauge_for, tartan }
 import ./keepsake { Keepsake }
+import ./kept
 import ./paint { pen_of, picture_of }
 import ./words { Pair }
 
@@ -14,16 +14,13 @@ const sample_size = 456
 // Each sample is a canvas, so a full chest is shown a few at a time.
 const samples_at_a_time = 20
 
-live chest = storage.slot("chest", Chest())
-pub live cloths = @chest.value.cloths
-
-pub fn keep(cloth: Cloth) { @chest.change(it => it.keep(cloth)) }
-
 action discard(cloth: Cloth) {
   overlap if running
 
-  @chest.change(it => it.remove(cloth.pair))
-  if await toasts.show_with_button("{cloth.pair.title()} was removed.", "Undo") { keep(cloth) }
+  kept.remove(cloth.pair)
+  if await toasts.show_with_button("{cloth.pair.title()} was removed.", "Undo") {
+    kept.add(cloth.pair, solved: cloth.solved)
+  }
 }
 
 pub view ChestRoom() {
@@ -37,20 +34,20 @@ pub view ChestRoom() {
 
   <section class="stack" tabindex="-1">
     <h2>"Your chest"</h2>
-    if @cloths.is_empty() {
+    if kept.cloths.is_empty() and not kept.is_loading {
       <p class="empty">
         "Nothing here yet. Every pair that you weave is kept, whether it wins or not."
       </p>
     }
     <div class="samples">
-      for cloth in @cloths[..min(@limit, @cloths.size)] key cloth.pair.title() {
+      for cloth in kept.cloths[..min(@limit, kept.cloths.size)] key cloth.pair.title() {
         <Sample cloth={cloth} on.open={@opened = cloth.pair}/>
       }
     </div>
-    if @cloths.size > @limit {
+    if kept.cloths.size > @limit {
       <button on.click={show_more()}>"Show more"</button>
     }
-    if @cloths.first_where(kept => kept.pair == @opened) is some(cloth) {
+    if kept.cloths.first_where(found => found.pair == @opened) is some(cloth) {
       <Unfolded cloth={cloth} on.close={@opened = none}/>
     }
   </section>

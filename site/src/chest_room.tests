@@ -1,9 +1,9 @@
 import json
-import test_tabs { css }
+import test_tabs { BrowserTab, css }
 import ./letters { Letter }
 import ./pixels { Canvas }
 import ./plain_cloth { PlainCloth }
-import ./playing { open_game, type_word, weave, weave_freely }
+import ./playing { open_game, open_saved_game, type_word, weave, weave_freely }
 
 with test_tabs
 
@@ -77,15 +77,17 @@ test "cloths from two tabs are all kept, and an unlisted pair that fits gets no 
   }
 }
 
+fn open_with_cloths(count: Size) -> BrowserTab {
+  cloths = List.filled_by(count, i => {
+    json.fill(`{"pair": ?}`, Pair { across: [Letter.all[i % 26]], down: [Letter.all[i / 26]] })
+  })
+
+  open_saved_game([("chest", `{"cloths":[` + cloths.join(",") + "]}")])
+}
+
 test "a full chest is shown twenty at a time" {
   set_time_limit(120s)
-  var full = Chest()
-  for letter in Letter.all {
-    full.keep(Cloth { pair: Pair { across: [letter], down: [:a] } })
-  }
-
-  tab = open_game()
-  tab.store(:local, "chest", json.encode(full))
+  tab = open_with_cloths(26)
   tab.click("Chest (26)")
   expect tab.count(css(".sample")) == 20
   tab.click("Show more")
@@ -104,13 +106,7 @@ test "the last Show more puts the focus on the cloth that it adds" {
 test "every Show more puts the focus on the first cloth that it adds, however it's pressed" {
   set_time_limit(120s)
   (size, key) = each((40, some("enter")), (43, some("space")), (61, none))
-  var full = Chest()
-  for i in 0..size {
-    full.keep(Cloth { pair: Pair { across: [Letter.all[i % 26]], down: [Letter.all[i / 26]] } })
-  }
-
-  tab = open_game()
-  tab.store(:local, "chest", json.encode(full))
+  tab = open_with_cloths(size)
   tab.click("Chest ({size})")
   for shown in 20..size by 20 {
     if key is some(name) { tab.press_in("Show more", name) } else { tab.click("Show more") }

@@ -1,7 +1,6 @@
 // A loom with no puzzle on it, which weaves any two words.
-import ./chest { Cloth }
-import ./chest_room
 import ./keepsake { Keepsake }
+import ./kept
 import ./letters { Letter }
 import ./sharing
 import ./words { Pair, capitals, longest_word, read_pair }
@@ -16,7 +15,7 @@ live typed_pair = read_pair(@across, @down)
 
 fn weave() {
   @woven = @typed_pair else return
-  chest_room.keep(Cloth { pair: @woven })
+  kept.add(@woven)
 }
 
 pub view FreeLoom() {

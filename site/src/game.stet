@@ -1,34 +1,38 @@
 // The state of the puzzle that's being played.
 import router
 import storage
-import ./chest { Cloth }
-import ./chest_room
+import ./kept
 import ./letters { Letter }
+import ./marks { marks }
+import ./old_saves
 import ./pattern { Verdict }
 import ./progress { Progress }
 import ./puzzle { Stripe }
 import ./round { Round, SavedRound }
 import ./sharing
-import ./swatches { Level, Swatch }
+import ./swatches { Level, Swatch, all_swatches }
 import ./vocabulary
 import ./words { Pair, Side, Word }
 
 pub data Attempt { pair: Pair, verdict: Verdict }
 
-live saved = storage.slot("progress", Progress {})
-pub live progress = @saved.value
+live wins = marks("wins")
+pub live progress = Progress.of(old_saves.wins + all_swatches.filter(it => @wins.all.has(it.key())))
+
+live last_chosen = storage.slot("last_chosen", all_swatches[0])
 
 // Each swatch that's been played, as it was last left in any tab.
 live rounds = storage.records<SavedRound>("rounds")
 
-pub var swatch = sharing.linked_swatch() else @progress.last_opened
+pub var swatch = sharing.linked_swatch() else @last_chosen.found else old_saves.last_opened
 pub var round = Round(@swatch.puzzle())
 
-// A move that came before the saved round had been read would be saved over it.
+// Until the saves have been read, a move would replace the saved round, and Skip wouldn't know
+// which swatches are solved.
 pub var is_ready = false
 
 task resume {
-  await until not @rounds.is_loading
+  await until not @rounds.is_loading and not @wins.is_loading
   @round = round_as_left(@swatch)
   @is_ready = true
 }
@@ -56,7 +60,7 @@ pub fn open(chosen: Swatch) {
   @swatch = chosen
   @round = round_as_left(chosen)
   @woven = none
-  @saved.change(it => it.last_opened = chosen)
+  @last_chosen.set(chosen)
   router.replace(sharing.swatch_query(chosen))
 }
 
@@ -86,7 +90,7 @@ pub fn carry_to(side: Side) { make_move(it => it.carry_to(side)) }
 pub fn take_hint() { make_move(it => it.take_hint()) }
 
 pub fn start_over() {
-  make_move(it => it = Round(it.puzzle))
+  make_move(it => it = Round(@round.puzzle))
   @woven = none
 }
 
@@ -95,6 +99,6 @@ pub fn weave() {
   verdict = @round.puzzle.pattern.judge(pair, vocabulary.listed)
   @woven = Attempt { pair, verdict }
   solved = if verdict == :wins { some(@swatch) } else { none }
-  if solved is some(won) { @saved.change(it => it.solve(won)) }
-  chest_room.keep(Cloth { pair, solved })
+  if solved is some(won) { @wins.add(won.key()) }
+  kept.add(pair, solved: solved)
 }

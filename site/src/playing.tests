@@ -2,8 +2,12 @@
 // and reveals the R of BEER.
 import test_tabs { BrowserTab, css, open_blank_tab }
 
-pub fn open_game(address: Str = "/") -> BrowserTab {
+pub fn open_game(address: Str = "/") -> BrowserTab { open_saved_game([], address: address) }
+
+// The browser starts with each of these keys and texts.
+pub fn open_saved_game(texts: [(Str, Str)], address: Str = "/") -> BrowserTab {
   tab = open_blank_tab()
+  for (key, text) in texts { tab.store(:local, key, text) }
   tab.visit(address)
   tab.set_frame_rate(4)
   tab

@@ -1,15 +1,17 @@
 // Which swatches have been solved, and which to offer next.
-import json { Json }
 import ./swatches { Level, Swatch, all_swatches }
 
-pub data Progress {
-  solved: List<Swatch> = [],
-  last_opened: Swatch = Swatch { level: :ribbon, number: 1 },
+pub data Progress { solved: List<Swatch> = [] }
+
+pub fn Progress.of(wins: [Swatch]) -> Progress {
+  claim every swatch: Swatch { result.solved.has(swatch) == wins.has(swatch) }
+
+  var progress = Progress {}
+  for win in wins { progress.solve(win) }
+  progress
 }
 
-Progress is Json
-
-pub fn Progress.solve(edit self, swatch: Swatch) {
+fn Progress.solve(edit self, swatch: Swatch) {
   // A win is recorded just once, and no other is gained or lost.
   claim every other: Swatch {
     @solved.has(other) == (other == swatch or (old @solved).has(other))

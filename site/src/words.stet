@@ -28,6 +28,9 @@ pub fn Pair.word(self, side: Side) -> [Letter] {
 
 pub fn Pair.title(self) -> Text { "{capitals(@across)} × {capitals(@down)}" }
 
+// What's saved about a pair is kept under this name.
+pub fn Pair.key(self) -> Text { "{spell(@across)}-{spell(@down)}" }
+
 // The letters from A to Z in `text`, whatever their case or accents. Anything else is left out.
 pub fn letters_in(text: Str) -> List<Letter> {
   var found = List<Letter>()

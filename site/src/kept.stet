@@ -1,0 +1,41 @@
+// The state of the chest, and how it's saved.
+import page
+import storage
+import ./chest { Chest, Cloth, keys_of }
+import ./marks { marks }
+import ./old_saves
+import ./swatches { Swatch }
+import ./words { Pair }
+
+// Every save has a new key, so it never replaces a record that this tab hasn't read.
+live records = storage.records<Cloth>("cloths")
+live removed_old = marks("removed_old_cloths")
+live last_woven_at = storage.slot("last_woven_at", Moment.epoch(), shows_notice: false)
+
+pub live is_loading = @records.is_loading or @removed_old.is_loading
+
+live old_cloths = old_saves.cloths.filter(cloth => not @removed_old.all.has(cloth.pair.key()))
+live chest = Chest.of(if @is_loading { [] } else { @records.all.values() + @old_cloths })
+pub live cloths = @chest.cloths
+
+pub fn add(pair: Pair, solved: Swatch? = none) {
+  // A new cloth goes on top, even if the device's clock has been put back.
+  newest = max(@last_woven_at.value, @cloths.first()?.woven_at else Moment.epoch())
+  woven_at = max(Clock.now(), newest + 1ms)
+  @last_woven_at.set(woven_at)
+  put(Cloth { pair, solved, woven_at })
+}
+
+fn put(take cloth: Cloth) {
+  for key in keys_of(cloth.pair, @records.all) {
+    cloth.join(@records.all.get(key) else panic("its key was just found"))
+    @records.remove(key)
+  }
+
+  @records.set(page.uuid(), cloth)
+}
+
+pub fn remove(pair: Pair) {
+  for key in keys_of(pair, @records.all) { @records.remove(key) }
+  if @old_cloths.any(cloth => cloth.pair == pair) { @removed_old.add(pair.key()) }
+}

@@ -1,0 +1,41 @@
+import test_tabs { BrowserTab, css }
+import ./playing { chest_of, open_game, open_saved_game, remove, weave, weave_freely }
+
+with test_tabs
+
+const sheep = `{"pair":{"across":["s","h","e","e","p"],"down":["w","o","o","l"]}}`
+const otter = `{"pair":{"across":["o","t","t","e","r"],"down":["d","o","o","r"]}}`
+const bride = `{"pair":{"across":["b","r","i","d","e"],"down":["b","e","e","r"]},"solved":{"level":"ribbon","number":1}}`
+const three_cloths: Text = `{"cloths":[` + "{sheep},{otter},{bride}" + "]}"
+
+const one_win =
+  `{"solved":[{"level":"ribbon","number":1}],"last_opened":{"level":"ribbon","number":1}}`
+
+const starred_bride = "BRIDE × BEER ★ Solved Ribbon No. 1"
+
+test "an old save carries over whole, and cloths that are removed from it stay removed" {
+  set_time_limit(120s)
+  tab = open_saved_game([("chest", three_cloths), ("progress", one_win)])
+  expect tab.texts(css(".score")) == ["1 of 50 solved"]
+  expect chest_of(tab) == ["SHEEP × WOOL", "OTTER × DOOR", starred_bride]
+  for title in ["OTTER × DOOR", "BRIDE × BEER", "SHEEP × WOOL"] { remove(tab, title) }
+  tab.reload()
+  expect tab.texts(css(".score")) == ["1 of 50 solved"]
+  expect chest_of(tab).is_empty() and tab.has_text(css(".empty"), "Nothing here yet.")
+  weave_freely(tab, "bride", "beer")
+  tab.reload()
+  expect chest_of(tab) == ["BRIDE × BEER"]
+}
+
+test "play goes on from an old save's swatch, and adds to its cloths and wins" {
+  set_time_limit(120s)
+  on_scarf = `{"solved":[{"level":"scarf","number":1}],"last_opened":{"level":"scarf","number":4}}`
+  tab = open_saved_game([("chest", three_cloths), ("progress", on_scarf)])
+  weave(tab, "MITTEN", "GIANT")
+  tab.click("Next swatch")
+  weave_freely(tab, "bride", "beer")
+  tab.visit("/")
+  expect tab.value("Swatch") == "5" and tab.texts(css(".score")) == ["2 of 50 solved"]
+  expect chest_of(tab)
+    == [starred_bride, "MITTEN × GIANT ★ Solved Scarf No. 4", "SHEEP × WOOL", "OTTER × DOOR"]
+}
