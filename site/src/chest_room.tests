@@ -3,7 +3,7 @@ import test_tabs { BrowserTab, css }
 import ./letters { Letter }
 import ./pixels { Canvas }
 import ./plain_cloth { PlainCloth }
-import ./playing { open_game, open_saved_game, type_word, weave, weave_freely }
+import ./playing { chest_of, open_game, open_saved_game, remove, type_word, weave, weave_freely }
 
 with test_tabs
 
@@ -44,6 +44,25 @@ test "a cloth that's removed can be brought back" {
   tab.click("Undo")
   expect tab.texts(css(".sample small")) == ["★ Solved Ribbon No. 1"]
   expect tab.count(css("dialog")) == 0
+}
+
+test "Undo puts a cloth back in its place with its star, unless it's been woven since" {
+  set_time_limit(120s)
+  starred = "BRIDE × BEER ★ Solved Ribbon No. 1"
+  tab = open_game()
+  weave(tab, "BRIDE", "BEER")
+  weave(tab, "OTTER", "DOOR")
+  type_word(tab, "Down", "wool")
+  for button in ["SHEEP", "Weave it"] { tab.click(button) }
+  remove(tab, "BRIDE × BEER")
+  tab.click("Undo")
+  expect chest_of(tab) == ["SHEEP × WOOL", "OTTER × DOOR", starred]
+  tab.reload()
+  expect chest_of(tab) == ["SHEEP × WOOL", "OTTER × DOOR", starred]
+  remove(tab, "BRIDE × BEER")
+  weave_freely(tab, "bride", "beer")
+  tab.click("Undo")
+  expect chest_of(tab) == [starred, "SHEEP × WOOL", "OTTER × DOOR"]
 }
 
 test "only the cloth that's open is removed, and it stays removed" {
