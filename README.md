@@ -19,7 +19,6 @@ SPEC.md doesn't settle these. Each says what the page does today.
 3. **Should a damaged save be reported?** If one saved cloth can't be read, the whole chest shows as
    empty, with no notice. The next save sets its text aside as `chest.unread`, which the page never
    offers back. It could say so, and keep the cloths that it can read.
-4. **Should Undo put a removed cloth back in its place?** It returns at the top of the chest.
 5. **Should the dyes suit color-blind players?** With red-green blindness, H and K or E and U look
    almost the same. The swatch has stitches and crosses to help, but a finished cloth doesn't.
 6. **Should a chest sample show every letter?** It stops short of the end of a very long word, so
@@ -52,6 +51,9 @@ SPEC.md doesn't settle these. Each says what the page does today.
   opening one doesn't count as choosing.
 - **Cloths and wins** outlast a killed browser, and two tabs that weave in the same instant. Each
   is a record of its own, which is on disk a moment after it's made.
+- **The chest** is in order of last weaving, newest first. *Undo* puts a removed cloth back in its
+  place, with its star. If its pair was woven again before Undo, it appears once, where that weaving
+  put it, with any star that either had.
 - **Old saves,** under "chest" and "progress", carry over with their order and stars. They're read
   on every visit and never written. A cloth that's removed from one is marked, and stays removed.
 

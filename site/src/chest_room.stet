@@ -17,9 +17,9 @@ const samples_at_a_time = 20
 action discard(cloth: Cloth) {
   overlap if running
 
-  kept.remove(cloth.pair)
+  removal = kept.remove(cloth)
   if await toasts.show_with_button("{cloth.pair.title()} was removed.", "Undo") {
-    kept.add(cloth.pair, solved: cloth.solved)
+    kept.undo(removal)
   }
 }
 

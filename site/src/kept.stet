@@ -12,6 +12,9 @@ live records = storage.records<Cloth>("cloths")
 live removed_old = marks("removed_old_cloths")
 live last_woven_at = storage.slot("last_woven_at", Moment.epoch(), shows_notice: false)
 
+// The cloths that this tab has removed since it was loaded, oldest first.
+var removals = List<Cloth>()
+
 pub live is_loading = @records.is_loading or @removed_old.is_loading
 
 live old_cloths = old_saves.cloths.filter(cloth => not @removed_old.all.has(cloth.pair.key()))
@@ -35,7 +38,18 @@ fn put(take cloth: Cloth) {
   @records.set(page.uuid(), cloth)
 }
 
-pub fn remove(pair: Pair) {
-  for key in keys_of(pair, @records.all) { @records.remove(key) }
-  if @old_cloths.any(cloth => cloth.pair == pair) { @removed_old.add(pair.key()) }
+// Returns the number by which to undo this removal.
+pub fn remove(cloth: Cloth) -> Size {
+  for key in keys_of(cloth.pair, @records.all) { @records.remove(key) }
+  if @old_cloths.any(other => other.pair == cloth.pair) { @removed_old.add(cloth.pair.key()) }
+  @removals.push(cloth)
+  @removals.size - 1
+}
+
+// The cloth keeps its time, and so its place. If its pair has been woven since, it takes that
+// weaving's place, even if that was removed too.
+pub fn undo(removal: Size) {
+  for cloth in @removals[removal..] {
+    if cloth.pair == @removals[removal].pair { put(cloth) }
+  }
 }
