@@ -1,5 +1,5 @@
-import test_tabs { BrowserTab, css }
-import ./playing { chest_of, open_game, open_saved_game, remove, weave, weave_freely }
+import test_tabs { css }
+import ./playing { chest_of, open_game, open_saved_game, remove, type_word, weave, weave_freely }
 
 with test_tabs
 
@@ -38,4 +38,24 @@ test "play goes on from an old save's swatch, and adds to its cloths and wins" {
   expect tab.value("Swatch") == "5" and tab.texts(css(".score")) == ["2 of 50 solved"]
   expect chest_of(tab)
     == [starred_bride, "MITTEN × GIANT ★ Solved Scarf No. 4", "SHEEP × WOOL", "OTTER × DOOR"]
+}
+
+test "a damaged cloth and a damaged choice of swatch cost nothing else" {
+  set_time_limit(120s)
+  damaged_chest = three_cloths.replace(`"w"`, `"?"`)
+  damaged_progress = one_win.replace(`d":{"level":"ribbon"`, `d":{"level":"rib"`)
+  tab = open_saved_game([("chest", damaged_chest), ("progress", damaged_progress)])
+  expect tab.texts(css(".segmented [aria-pressed=true], .score")) == ["Ribbon", "1 of 50 solved"]
+  expect tab.value("Swatch") == "1"
+  expect chest_of(tab) == ["OTTER × DOOR", starred_bride]
+  expect tab.is_visible("1 saved cloth couldn't be read.")
+  tab.click("Puzzle")
+  type_word(tab, "Across", "plume")
+  type_word(tab, "Down", "peel")
+  for button in ["Weave it", "Next swatch"] { tab.click(button) }
+  tab.reload()
+  expect chest_of(tab) == ["PLUME × PEEL ★ Solved Ribbon No. 1", "OTTER × DOOR", starred_bride]
+  expect tab.is_visible("1 saved cloth couldn't be read.")
+  expect tab.stored(:local, "chest") == damaged_chest
+  expect tab.stored(:local, "progress") == damaged_progress
 }
