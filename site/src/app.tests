@@ -1,5 +1,5 @@
 import test_tabs { BrowserTab, css }
-import ./playing { chest_of, open_game, remove, weave, weave_freely }
+import ./playing { chest_of, open_game, open_saved_game, remove, weave, weave_freely }
 
 with test_tabs
 
@@ -49,6 +49,27 @@ test "every kind of change to the chest or the wins outlasts a killed browser" {
   kill_and_reopen(tab)
   expect tab.texts(css(".score")) == ["1 of 50 solved"]
   expect chest_of(tab) == ["BRIDE × BEER ★ Solved Ribbon No. 1", "OTTER × DOOR"]
+}
+
+test "damage to any one record or setting costs no other, and isn't erased" {
+  set_time_limit(120s)
+  tab = open_saved_game([("chest", `{"cloths":[{"pair":{"across":["a"],"down":["b"]}}]}`)])
+  weave(tab, "BRIDE", "BEER")
+  remove(tab, "A × B")
+  records = ["wins/ribbon-1", "removed_old_cloths/a-b", "rounds/ribbon-1"]
+  expect records.all(key => tab.stored_file(key) is not none)
+  for key in ["last_chosen", "last_woven_at"] { tab.store(:local, key, "?") }
+  for key in records[..] + ["cloths/one", "cloths/another"] {
+    tab.store_file(key, "?".bytes)
+    tab.reload()
+    expect tab.texts(css(".score")) == ["1 of 50 solved"]
+    expect chest_of(tab) == ["BRIDE × BEER ★ Solved Ribbon No. 1"]
+  }
+
+  weave_freely(tab, "bride", "beer")
+  remove(tab, "BRIDE × BEER")
+  expect tab.is_visible("2 saved cloths couldn't be read.") and tab.count(css(".empty")) == 0
+  expect tab.stored_file("cloths/one")?.text() == "?"
 }
 
 test "random use never breaks the page" {

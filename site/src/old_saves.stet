@@ -1,22 +1,11 @@
 // What the page saved before each cloth and win had a record of its own. It's read on every visit
 // and never written, so there's no move for a crash or a second tab to interrupt.
-import json { Json }
 import storage
 import ./chest { Cloth }
-import ./swatches { Swatch }
+import ./old_text { OldChest, OldProgress, read_chest, read_progress }
 
-data OldChest { cloths: List<Cloth> }
-
-data OldProgress {
-  solved: List<Swatch> = [],
-  last_opened: Swatch = Swatch { level: :ribbon, number: 1 },
-}
-
-OldChest is Json
-OldProgress is Json
-
-live chest = storage.slot("chest", OldChest { cloths: [] })
-live progress = storage.slot("progress", OldProgress {})
+live chest = storage.slot("chest", OldChest { cloths: [] }, from_text: read_chest)
+live progress = storage.slot("progress", OldProgress {}, from_text: read_progress)
 
 pub live cloths = backdated(@chest.value.cloths)
 pub live wins = @progress.value.solved
