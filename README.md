@@ -16,9 +16,6 @@ Chromium, and not with a real phone's keyboard.
 
 SPEC.md doesn't settle these. Each says what the page does today.
 
-3. **Should a damaged save be reported?** If one saved cloth can't be read, the whole chest shows as
-   empty, with no notice. The next save sets its text aside as `chest.unread`, which the page never
-   offers back. It could say so, and keep the cloths that it can read.
 5. **Should the dyes suit color-blind players?** With red-green blindness, H and K or E and U look
    almost the same. The swatch has stitches and crosses to help, but a finished cloth doesn't.
 6. **Should a chest sample show every letter?** It stops short of the end of a very long word, so
@@ -56,6 +53,10 @@ SPEC.md doesn't settle these. Each says what the page does today.
   put it, with any star that either had.
 - **Old saves,** under "chest" and "progress", carry over with their order and stars. They're read
   on every visit and never written. A cloth that's removed from one is marked, and stays removed.
+  What the old page had set aside as "chest.unread" or "progress.unread" is read too.
+- **Damage** to one saved thing costs no other, and a cloth or win that can't be read isn't erased.
+  The chest says how many cloths it couldn't read. If there's no telling, as when an old save's JSON
+  is broken, it says that the saved chest couldn't be read, and shows the whole cloths that it finds.
 
 ## The rules that it keeps
 

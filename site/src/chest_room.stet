@@ -34,7 +34,9 @@ pub view ChestRoom() {
 
   <section class="stack" tabindex="-1">
     <h2>"Your chest"</h2>
-    if kept.cloths.is_empty() and not kept.is_loading {
+    if kept.unread != 0 {
+      <p class="unread danger" role="status">{damage_notice(kept.unread)}</p>
+    } else if kept.cloths.is_empty() and not kept.is_loading {
       <p class="empty">
         "Nothing here yet. Every pair that you weave is kept, whether it wins or not."
       </p>
@@ -51,6 +53,11 @@ pub view ChestRoom() {
       <Unfolded cloth={cloth} on.close={@opened = none}/>
     }
   </section>
+}
+
+fn damage_notice(unread: Int?) -> Text {
+  count = unread else return "The saved chest couldn't be read. Some cloths may be missing."
+  "{count.with_noun("saved cloth", "saved cloths")} couldn't be read."
 }
 
 view Sample(cloth: Cloth, on.open) {

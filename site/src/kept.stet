@@ -21,6 +21,13 @@ live old_cloths = old_saves.cloths.filter(cloth => not @removed_old.all.has(clot
 live chest = Chest.of(if @is_loading { [] } else { @records.all.values() + @old_cloths })
 pub live cloths = @chest.cloths
 
+// How many saved cloths couldn't be read, or none if there's no telling.
+pub live unread: Int? = if @records.is_unavailable {
+  none
+} else {
+  old_saves.unread_cloths.map(count => count + @records.unreadable.size)
+}
+
 pub fn add(pair: Pair, solved: Swatch? = none) {
   // A new cloth goes on top, even if the device's clock has been put back.
   newest = max(@last_woven_at.value, @cloths.first()?.woven_at else Moment.epoch())

@@ -59,3 +59,39 @@ test "a damaged cloth and a damaged choice of swatch cost nothing else" {
   expect tab.stored(:local, "chest") == damaged_chest
   expect tab.stored(:local, "progress") == damaged_progress
 }
+
+test "the chest says how many cloths it couldn't read, or that there's no telling" {
+  set_time_limit(120s)
+  no_telling = "The saved chest couldn't be read. Some cloths may be missing."
+  tab = open_game()
+  cases: List<(Text, Int, Text)> = [
+    (three_cloths, 3, ""),
+    (three_cloths.replace(`"o","o"`, "7"), 1, "2 saved cloths couldn't be read."),
+    (three_cloths.replace(otter, "null"), 2, "1 saved cloth couldn't be read."),
+    (three_cloths.replace("ribbon", "rib"), 2, "1 saved cloth couldn't be read."),
+    (three_cloths.replace(`"w"`, `"é`), 2, no_telling),
+    (three_cloths.replace("cloths", "clots"), 3, no_telling),
+    ("", 0, no_telling),
+  ]
+
+  for (text, count, notice) in cases {
+    tab.store(:local, "chest", text)
+    tab.reload()
+    expect chest_of(tab).size == count and tab.count(css(".empty")) == 0
+    expect tab.texts(css(".unread")).join("") == notice
+  }
+}
+
+test "cloths and wins that the old page had set aside as damaged come back" {
+  set_time_limit(120s)
+  tab = open_saved_game([
+    ("chest.unread", three_cloths.replace(`"w"`, `"?"`)),
+    ("progress.unread", one_win.replace("}}", "}")),
+    ("chest", `{"cloths":[{"pair":{"across":["z"],"down":["a"]}}]}`),
+    ("progress", one_win.replace("1", "2")),
+  ])
+
+  expect tab.value("Swatch") == "2" and tab.texts(css(".score")) == ["2 of 50 solved"]
+  expect chest_of(tab) == ["Z × A", "OTTER × DOOR", starred_bride]
+  expect tab.is_visible("1 saved cloth couldn't be read.")
+}
