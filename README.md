@@ -7,19 +7,11 @@ You're shown the solid squares and one letter, and have to find two words that w
 It's a web page written in Stet. Stet's pages are experimental, and this one has been tried only in
 Chromium, and not with a real phone's keyboard.
 
-    stet run --watch    # serves the page, and prints its address
-    stet prove          # proves the claims
-    stet test           # runs the tests, which need Node 22.15 or later, and Chromium
-    stet release        # writes the site to site/dist
-
-## Questions for the owner
-
-SPEC.md doesn't settle these. Each says what the page does today.
-
-5. **Should the dyes suit color-blind players?** With red-green blindness, H and K or E and U look
-   almost the same. The swatch has stitches and crosses to help, but a finished cloth doesn't.
-6. **Should a chest sample show every letter?** It stops short of the end of a very long word, so
-   ONOMATOPOEIA and ONOMATOPOEIC differ only in their titles until they're opened.
+    stet run --watch     # serves the page, and prints its address
+    stet prove           # proves the claims
+    stet test            # runs the tests, which need Node 22.15 or later, and Chromium
+    stet test --scripts  # also races and kills a real browser, which needs Python 3.10 or later
+    stet release         # writes the site to site/dist
 
 ## How to play
 
@@ -58,6 +50,16 @@ SPEC.md doesn't settle these. Each says what the page does today.
   The chest says how many cloths it couldn't read. If there's no telling, as when an old save's JSON
   is broken, it says that the saved chest couldn't be read, and shows the whole cloths that it finds.
 
+## Limits
+
+- **The dyes stay as they are,** so that cloths that people have kept or shared don't change color.
+  With red-green blindness, H and K or E and U look almost the same. The swatch has stitches and
+  crosses to help, but a finished cloth doesn't.
+- **A chest sample is a cutting,** which may stop short of a very long word's end. ONOMATOPOEIA and
+  ONOMATOPOEIC differ only in their titles until they're opened.
+- **A two-letter composed word may be read as one key,** if it starts or ends with the letter that's
+  already in the box.
+
 ## The rules that it keeps
 
 The proofs cover the rules, for calls that return. They stop at the page: what it passes to the
@@ -76,8 +78,8 @@ wherever they aren't proved.
 **Any listed pair that reproduces the pattern wins, and nothing else does.**
 
 - *Proved:* That holds of the function that judges an attempt, and an attempt is just the letters on
-  the loom. So a pair wins even without the revealed letter, which can be typed over. Recording a win
-  adds that swatch once, and changes no other.
+  the loom. So a pair wins even without the revealed letter, which can be typed over. The solved
+  swatches are just those in the list of wins that the page has read.
 - *Only tested:* That the page passes the judge the right words and shows its verdict. After every
   event in a page test, the verdict is compared with the swatch's answers.
 
@@ -95,9 +97,7 @@ wherever they aren't proved.
 **Any attempt is woven into a mirrored, repeating cloth to keep.**
 
 - *Proved:* From the middle of a cloth outward, each letter of its two words has its stripe, in
-  order, for as far as the piece reaches. The threads are mirrored, and repeat. Putting a cloth in
-  the chest or taking one out never loses, invents or reorders another. A cloth that's put in has the
-  star that it came with, or else the one that its pair already had.
+  order, for as far as the piece reaches. The threads are mirrored, and repeat.
 - *Only tested:* Painting the cloth, which is compared with a plain model. That's done at every
   crossing of one saved picture, apart from a strip round its label, and at scattered crossings of
   the hanging cloth and the chest's samples. It's also only tested that each attempt reaches the
@@ -121,15 +121,39 @@ wherever they aren't proved.
   the *Carry over* button, and the advice's words and numbers. So are typing, which swatch comes
   next, and links.
 
+**A swatch comes back exactly as it was left, and nothing that's done on one changes another.**
+
+- *Proved:* A round whose words were typed, or picked from their lists, is restored unchanged from
+  what's saved of it.
+- *Only tested:* That play makes only such rounds, that they survive being written as text, and that
+  the page saves every move under its own swatch and reads it back by every way of opening one.
+
+**Whatever was saved, a swatch's ★ letters are all true of one of its answers.**
+
+- *Proved:* That holds of every round, including one that's restored from any save at all. Its ★
+  letters also include the revealed one.
+- *Only tested:* That the page restores it with the right puzzle, and opens a refused one fresh.
+
+**A cloth leaves the chest only when it's removed, a win is never forgotten, and damage to one saved
+thing costs no other.**
+
+- *Proved:* Given the weavings that were read, the chest has each of their pairs once, and no other,
+  in order of last weaving. A cloth has a star just if one of its weavings had. The records that are
+  picked to replace or erase for a pair are all of that pair's, and no other's.
+- *Only tested:* Saving and reading, the time that a weaving gets, removal and Undo, which are
+  compared with a plain model. Old saves are tested with each character of a cloth, a win or the last
+  choice damaged in turn. Scripts have two real tabs weave in the same instant, and kill the browser.
+- *Not noticed:* Damage that leaves something valid, such as one letter turned into another.
+
 ## The code
 
-It's all in site/src, with each file's tests and styles beside it.
+It's all in site/src, with each file's tests and styles beside it. The scripts are in test/.
 
 | Part | Files |
 |-|-|
-| Rules, with no vars or views | letters, words, vocabulary, pattern, puzzle, swatches, line, round, advice, fabric, progress, chest, typing |
+| Rules, with no vars or views | letters, words, vocabulary, pattern, puzzle, swatches, line, round, advice, fabric, progress, chest, typing, old_text |
 | Painting | paint, swatch_picture, hanging |
-| State and links | game, sharing |
+| State, saving and links | game, kept, marks, old_saves, sharing |
 | Views | app, puzzle_room, board, word_list, swatch_picker, free_loom, chest_room, keepsake, help |
 
 Swatches are worked out from their numbers. A change to vocabulary.txt deals them afresh, so old
