@@ -19,12 +19,26 @@ Chromium, and not with a real phone's keyboard.
   words. Solid squares carry letters from one word to the other, where they show faintly, and *Carry
   over* searches for them. *Weave it* makes the cloth, and says whether you've won. There are 50
   numbered swatches in each of four sizes.
+- **Ruling out.** Two moves rule words out, and hints, typing and weaving never do.
+  - *A clash.* Picking a word whose own letters clash rules out every listed word of that side that
+    breaks the same sentence, such as "down letters 2 and 3 must be the same". Only the word's first
+    clash counts. Putting a word back neither rules out nor undoes anything. A word that's typed in
+    full can't be put back, so pressing it in its list picks it.
+  - *A dead end.* *Carry over* from a whole listed word that no listed word can partner rules out
+    that one word, and changes no letters. It's disabled once the word is ruled out.
+- **A ruled-out word** is struck through, and can still be picked and woven. Its list's tally says
+  how many are left, and the list says so if none is. While the word is on the loom, the advice calls
+  it a dead end, unless there's a verdict or a clash to give. If both words are, it names the one
+  across.
+- **Hide ruled-out words** takes them out of both lists, except for one that's on the loom, and
+  changes no tally. If the word that has the focus is put back and hidden, the focus goes to the next
+  word, or else the one before, or else the empty list.
 - **Hints** cost nothing. Each adds a letter of an answer that you're on the way to. If there's none,
   it's from the nearest answer that has the ★ letters. A hint gets a ★ too, and so outlasts *Clear*,
   unless its answer lacks one of those.
-- **Start over** puts this swatch back to its one revealed letter, and takes down any verdict with
-  its cloth. It leaves the chest, the solved marks and other swatches alone, and is disabled when it
-  would change nothing.
+- **Start over** puts this swatch back to its one revealed letter, forgets its ruled-out words, and
+  takes down any verdict with its cloth. It leaves the chest, the solved marks, the switch and other
+  swatches alone, and is disabled when it would change nothing.
 - **Free loom.** Weave any two words of up to 12 letters. Accents are dropped, and ß, æ and œ are
   spelled out. Digits, punctuation, other alphabets and þ are left out.
 - **Chest.** Every cloth that you weave is kept here, right or wrong. Each can be saved as a picture
@@ -32,10 +46,13 @@ Chromium, and not with a real phone's keyboard.
 
 ## What the browser remembers
 
-- **Each swatch** opens as it was last left, solved or not: its letters, its ★ letters, any picked
-  word and the search behind it. Opening one weaves nothing and shows no verdict. Each tab has its own
-  loom, and if two change one swatch, it next opens as the later change left it. A swatch whose save
-  can't be read, or breaks the game's rules, opens fresh.
+- **Each swatch** opens as it was last left, solved or not: its letters, its ★ letters, its
+  ruled-out words, any picked word and the search behind it. Opening one weaves nothing and shows no
+  verdict. Each tab has its own loom, and if two change one swatch, it next opens as the later change
+  left it, with just that tab's ruled-out words. A swatch whose save can't be read, or breaks the
+  game's rules, opens fresh. It breaks them to rule out a word of an answer, or one that isn't in
+  that side's list. A save from before words could be ruled out opens with none.
+- **The switch** that hides ruled-out words is off at first, and is the same for every swatch and tab.
 - **The last swatch that you chose** opens on your next visit. A link names only a swatch, and
   opening one doesn't count as choosing.
 - **Cloths and wins** outlast a killed browser, and two tabs that weave in the same instant. Each
@@ -120,6 +137,10 @@ wherever they aren't proved.
 - *Only tested:* That enough hints reach a win, which answer is nearest, when a letter is carried,
   the *Carry over* button, and the advice's words and numbers. So are typing, which swatch comes
   next, and links.
+
+**A word that's in any answer of a swatch is never ruled out there, whatever is done or was saved.**
+
+**A word stays ruled out until Start over, and only on its own swatch.**
 
 **A swatch comes back exactly as it was left, and nothing that's done on one changes another.**
 
