@@ -68,7 +68,7 @@ test "damage to any one record or setting costs no other, and isn't erased" {
 
   weave_freely(tab, "bride", "beer")
   remove(tab, "BRIDE × BEER")
-  expect tab.is_visible("2 saved cloths couldn't be read.") and tab.count(css(".empty")) == 0
+  expect tab.is_visible("2 saved cloths couldn’t be read.") and tab.count(css(".empty")) == 0
   expect tab.stored_file("cloths/one")?.text() == "?"
 }
 

@@ -56,8 +56,8 @@ pub view ChestRoom() {
 }
 
 fn damage_notice(unread: Int?) -> Text {
-  count = unread else return "The saved chest couldn't be read. Some cloths may be missing."
-  "{count.with_noun("saved cloth", "saved cloths")} couldn't be read."
+  count = unread else return "The saved chest couldn’t be read. Some cloths may be missing."
+  "{count.with_noun("saved cloth", "saved cloths")} couldn’t be read."
 }
 
 view Sample(cloth: Cloth, on.open) {

@@ -48,27 +48,27 @@ test "a damaged cloth and a damaged choice of swatch cost nothing else" {
   expect tab.texts(css(".segmented [aria-pressed=true], .score")) == ["Ribbon", "1 of 50 solved"]
   expect tab.value("Swatch") == "1"
   expect chest_of(tab) == ["OTTER × DOOR", starred_bride]
-  expect tab.is_visible("1 saved cloth couldn't be read.")
+  expect tab.is_visible("1 saved cloth couldn’t be read.")
   tab.click("Puzzle")
   type_word(tab, "Across", "plume")
   type_word(tab, "Down", "peel")
   for button in ["Weave it", "Next swatch"] { tab.click(button) }
   tab.reload()
   expect chest_of(tab) == ["PLUME × PEEL ★ Solved Ribbon No. 1", "OTTER × DOOR", starred_bride]
-  expect tab.is_visible("1 saved cloth couldn't be read.")
+  expect tab.is_visible("1 saved cloth couldn’t be read.")
   expect tab.stored(:local, "chest") == damaged_chest
   expect tab.stored(:local, "progress") == damaged_progress
 }
 
 test "the chest says how many cloths it couldn't read, or that there's no telling" {
   set_time_limit(120s)
-  no_telling = "The saved chest couldn't be read. Some cloths may be missing."
+  no_telling = "The saved chest couldn’t be read. Some cloths may be missing."
   tab = open_game()
   cases: List<(Text, Int, Text)> = [
     (three_cloths, 3, ""),
-    (three_cloths.replace(`"o","o"`, "7"), 1, "2 saved cloths couldn't be read."),
-    (three_cloths.replace(otter, "null"), 2, "1 saved cloth couldn't be read."),
-    (three_cloths.replace("ribbon", "rib"), 2, "1 saved cloth couldn't be read."),
+    (three_cloths.replace(`"o","o"`, "7"), 1, "2 saved cloths couldn’t be read."),
+    (three_cloths.replace(otter, "null"), 2, "1 saved cloth couldn’t be read."),
+    (three_cloths.replace("ribbon", "rib"), 2, "1 saved cloth couldn’t be read."),
     (three_cloths.replace(`"w"`, `"é`), 2, no_telling),
     (three_cloths.replace("cloths", "clots"), 3, no_telling),
     ("", 0, no_telling),
@@ -93,5 +93,5 @@ test "cloths and wins that the old page had set aside as damaged come back" {
 
   expect tab.value("Swatch") == "2" and tab.texts(css(".score")) == ["2 of 50 solved"]
   expect chest_of(tab) == ["Z × A", "OTTER × DOOR", starred_bride]
-  expect tab.is_visible("1 saved cloth couldn't be read.")
+  expect tab.is_visible("1 saved cloth couldn’t be read.")
 }
