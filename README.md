@@ -161,9 +161,13 @@ thing costs no other.**
 - *Proved:* Given the weavings that were read, the chest has each of their pairs once, and no other,
   in order of last weaving. A cloth has a star just if one of its weavings had. The records that are
   picked to replace or erase for a pair are all of that pair's, and no other's.
-- *Only tested:* Saving and reading, the time that a weaving gets, removal and Undo, which are
-  compared with a plain model. Old saves are tested with each character of a cloth, a win or the last
-  choice damaged in turn. Scripts have two real tabs weave in the same instant, and kill the browser.
+- *Proved of a cloth that's just been woven:* It goes to the top of the chest that the tab has read,
+  whatever the device's clock says. That leaves out a chest with a cloth that's dated at the very
+  last time that Stet can hold, in the year 20237, since no time is later.
+- *Only tested:* Saving and reading, removal and Undo, which are compared with a plain model, and
+  that the page works out a new cloth's time from the chest that it shows. Old saves are tested with
+  each character of a cloth, a win or the last choice damaged in turn. Scripts have two real tabs
+  weave in the same instant, and kill the browser.
 - *Not noticed:* Damage that leaves something valid, such as one letter turned into another.
 
 ## The code

@@ -11,6 +11,10 @@ pub type Chest { pub readonly cloths: List<Cloth> }
   claim every later in 0..@cloths.size {
     every earlier in 0..later { @cloths[earlier].pair != @cloths[later].pair }
   }
+  // The newest is first.
+  claim every later in 0..@cloths.size {
+    every earlier in 0..later { @cloths[earlier].woven_at >= @cloths[later].woven_at }
+  }
 
 // The weavings may come in any order, and several may be of one pair.
 pub fn Chest.of(weavings: [Cloth]) -> Chest {
@@ -21,11 +25,6 @@ pub fn Chest.of(weavings: [Cloth]) -> Chest {
 
   // No cloth, star or time is made up.
   claim every cloth in result.cloths { cloth.comes_from(weavings) }
-
-  // The newest is first.
-  claim every i in 1..result.cloths.size {
-    result.cloths[i - 1].woven_at >= result.cloths[i].woven_at
-  }
 
   var by_pair = Map<Pair, Cloth>()
   for done, woven in weavings {
@@ -43,6 +42,36 @@ pub fn Chest.of(weavings: [Cloth]) -> Chest {
   }
 }
 
+// A Moment can't be later than this, which is in the year 20237.
+spec fn is_end_of_time(moment: Moment) -> Bool { moment.micros() == 1 << 59 }
+
+// The time for a new weaving, which is the latest even if the device's clock has been put back.
+pub fn Chest.next_time(self, now: Moment, last_woven_at: Moment) -> Moment {
+  claim result >= now
+  claim result > last_woven_at or is_end_of_time(last_woven_at)
+  claim every cloth in @cloths { result > cloth.woven_at or is_end_of_time(cloth.woven_at) }
+
+  newest = max(last_woven_at, @cloths.first()?.woven_at else Moment.epoch())
+  max(now, newest + 1ms)
+}
+
+// A cloth that's just been woven goes to the top. The chest is made from `weavings` beforehand, and
+// afterward from the new record and any of those that remain.
+pub proof fn a_new_cloth_goes_on_top(
+  weavings: [Cloth],
+  records: Map<Text, Cloth>,
+  woven: Cloth,
+  now: Moment,
+  last_woven_at: Moment,
+  afterward: [Cloth],
+) {
+  require every cloth in weavings { not is_end_of_time(cloth.woven_at) }
+  require woven.woven_at == Chest.of(weavings).next_time(now, last_woven_at)
+  require afterward.has(record_for(woven, records))
+  require every cloth in afterward { cloth == record_for(woven, records) or weavings.has(cloth) }
+  claim Chest.of(afterward).cloths.first()?.pair == woven.pair
+}
+
 pub spec fn Cloth.stands_for(self, woven: Cloth) -> Bool {
   @pair == woven.pair
     and @woven_at >= woven.woven_at
@@ -55,12 +84,25 @@ pub spec fn Cloth.comes_from(self, weavings: [Cloth]) -> Bool {
 }
 
 // Two weavings of one pair make one cloth, which has the later place and either star.
-pub fn Cloth.join(edit self, other: Cloth) {
+fn Cloth.join(edit self, other: Cloth) {
   require @pair == other.pair
   claim @stands_for(old self) and @stands_for(other) and @comes_from([old self, other])
 
   @woven_at = max(@woven_at, other.woven_at)
   if @solved is none { @solved = other.solved }
+}
+
+// The one record that takes the place of all that the cloth's pair had.
+pub fn record_for(cloth: Cloth, records: Map<Text, Cloth>) -> Cloth {
+  claim result.stands_for(cloth)
+  claim every _, other in records { other.pair != cloth.pair or result.stands_for(other) }
+
+  var record = cloth
+  for _, other in records {
+    if other.pair == cloth.pair { record.join(other) }
+  }
+
+  record
 }
 
 // The saved records to replace when a pair is woven again, or to erase when it's removed.

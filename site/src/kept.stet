@@ -1,7 +1,7 @@
 // The state of the chest, and how it's saved.
 import page
 import storage
-import ./chest { Chest, Cloth, keys_of }
+import ./chest { Chest, Cloth, keys_of, record_for }
 import ./marks { marks }
 import ./old_saves
 import ./swatches { Swatch }
@@ -29,20 +29,20 @@ pub live unread: Int? = if @records.is_unavailable {
 }
 
 pub fn add(pair: Pair, solved: Swatch? = none) {
-  // A new cloth goes on top, even if the device's clock has been put back.
-  newest = max(@last_woven_at.value, @cloths.first()?.woven_at else Moment.epoch())
-  woven_at = max(Clock.now(), newest + 1ms)
+  // The cloth is saved with the time that puts it on top.
+  claim before put(cloth) {
+    cloth.pair == pair and Chest.next_time returned cloth.woven_at
+  }
+
+  woven_at = @chest.next_time(Clock.now(), @last_woven_at.value)
   @last_woven_at.set(woven_at)
   put(Cloth { pair, solved, woven_at })
 }
 
-fn put(take cloth: Cloth) {
-  for key in keys_of(cloth.pair, @records.all) {
-    cloth.join(@records.all.get(key) else panic("its key was just found"))
-    @records.remove(key)
-  }
-
-  @records.set(page.uuid(), cloth)
+fn put(cloth: Cloth) {
+  record = record_for(cloth, @records.all)
+  for key in keys_of(cloth.pair, @records.all) { @records.remove(key) }
+  @records.set(page.uuid(), record)
 }
 
 // Returns the number by which to undo this removal.
