@@ -81,7 +81,7 @@ fn make_move(move: fn(edit Round)) {
 
 pub fn write(stripe: Stripe, letter: Letter?) { make_move(it => it.write(stripe, letter)) }
 
-pub fn pick(side: Side, word: Word) { make_move(it => it.pick(side, word)) }
+pub fn pick(side: Side, word: Word) { make_move(it => it.pick(side, word, vocabulary.listed)) }
 
 pub fn clear(side: Side) { make_move(it => it.clear(side)) }
 

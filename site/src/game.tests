@@ -1,10 +1,8 @@
 import random
 import test_tabs { BrowserTab, css }
-import ./playing { boxes, open_game, type_word }
+import ./playing { both_words, open_game, type_word }
 
 with test_tabs
-
-fn both_words(tab: BrowserTab) -> Text { "{boxes(tab, "Across")} {boxes(tab, "Down")}" }
 
 test "an unfinished swatch comes back with its hints, its picked word and its search" {
   set_time_limit(120s)
@@ -14,8 +12,8 @@ test "an unfinished swatch comes back with its hints, its picked word and its se
   tab.reload()
   tab.type("Swatch", "No. 1")
   expect both_words(tab) == "B____ BEAR" and tab.count(css(".revealed")) == 3
-  expect tab.texts(css(".tally")) == ["27 of 276", "3 of 288"]
-  tab.click("BEAR")
+  expect tab.texts(css(".tally")) == ["27 of 276", "3 of 288, 1 left"]
+  tab.click("BEAR, ruled out")
   expect both_words(tab) == "B____ B__R"
   tab.type("Swatch", "No. 2")
   expect both_words(tab) == "Z___R ____"

@@ -75,7 +75,7 @@ fn example_round() -> Round {
   other = read_pair("foot", "oft") else panic("not a pair")
   listed = [shown.across, shown.down, other.across, other.down]
   var round = Round(Puzzle.of(Pattern.of(shown), clues_for(shown), listed) else panic("no puzzle"))
-  round.pick(:across, shown.across)
-  round.pick(:down, shown.down)
+  round.pick(:across, shown.across, listed)
+  round.pick(:down, shown.down, listed)
   round
 }

@@ -46,3 +46,12 @@ pub fn remove(tab: BrowserTab, title: Str) {
   tab.click(css(".sample b", text: title))
   tab.click("Remove")
 }
+
+// This finds the word whether or not it's ruled out.
+pub fn pick(tab: BrowserTab, word: Str) { tab.click(css(".words button", text: word)) }
+
+pub fn both_words(tab: BrowserTab) -> Text { "{boxes(tab, "Across")} {boxes(tab, "Down")}" }
+
+pub fn tallies(tab: BrowserTab) -> List<Text> { tab.texts(css(".tally")) }
+
+pub fn verdict(tab: BrowserTab) -> Text { tab.texts(css(".verdict")).join("") }

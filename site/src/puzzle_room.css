@@ -3,7 +3,7 @@
   grid-template:
     "brief lists cloth" auto
     "loom lists cloth" auto
-    "actions lists cloth" 1fr / minmax(0, 1fr) 17rem var(--cloth-width);
+    "actions lists cloth" 1fr / minmax(0, 1fr) 18rem var(--cloth-width);
   gap: 0.7rem 2rem;
 }
 
@@ -52,7 +52,7 @@
 
 @media (max-width: 1120px) {
   .room {
-    grid-template: "brief lists" auto "loom lists" auto "actions lists" auto "cloth cloth" auto / minmax(0, 32rem) 17rem;
+    grid-template: "brief lists" auto "loom lists" auto "actions lists" auto "cloth cloth" auto / minmax(0, 32rem) 18rem;
     justify-content: center;
   }
 

@@ -1,9 +1,7 @@
 import test_tabs { BrowserTab, css }
-import ./playing { boxes, open_game, type_word, weave }
+import ./playing { boxes, open_game, type_word, verdict, weave }
 
 with test_tabs
-
-fn verdict(tab: BrowserTab) -> Text { tab.texts(css(".verdict")).join("") }
 
 test "picking a pair that fits wins, and hangs up its cloth" {
   set_time_limit(120s)

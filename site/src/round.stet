@@ -2,13 +2,15 @@
 import json { Json }
 import ./letters { Letter }
 import ./line { Line, SavedLine }
-import ./pattern { reproduces }
+import ./pattern { Pattern, reproduces }
 import ./puzzle { Clue, Puzzle, Stripe, clues_for }
+import ./ruled_out { RuledOut }
 import ./words { Pair, Side, Word }
 
 pub type Round {
   pub readonly puzzle: Puzzle,
   pub readonly clues: List<Clue>,
+  pub readonly ruled_out: RuledOut = RuledOut {},
   across: Line,
   down: Line,
 }
@@ -18,12 +20,16 @@ pub type Round {
   // The starred letters include the revealed one, and are all true of one and the same answer.
   claim @clues.has(@puzzle.clue)
   claim any pair in @puzzle.answers { has_all(pair, @clues) }
+  // No word of an answer is ruled out, and no move brings a ruled-out word back.
+  claim every pair in @puzzle.answers { @ruled_out.spares(pair) }
+  claim every method except [line_to_change] { @ruled_out.keeps(old @ruled_out) }
 
 fn has_all(pair: Pair, clues: [Clue]) -> Bool { clues.all(clue => clue.is_true_of(pair)) }
 
 pub fn Round.new(puzzle: Puzzle) -> Round {
   // The player starts with the one revealed letter, and no other.
   claim result.puzzle == puzzle and result.clues == [puzzle.clue]
+  claim result.ruled_out == RuledOut {}
   claim every stripe: Stripe {
     if result.has_stripe(stripe) {
       result.letter(stripe)
@@ -44,11 +50,17 @@ pub fn Round.new(puzzle: Puzzle) -> Round {
 }
 
 // A round as the browser keeps it. The puzzle is left out, since it's worked out from its number.
-pub data SavedRound { clues: List<Clue>, across: SavedLine, down: SavedLine }
+pub data SavedRound {
+  clues: List<Clue>,
+  across: SavedLine,
+  down: SavedLine,
+  ruled_out: RuledOut = RuledOut {},
+}
+
 SavedRound is Json
 
 pub fn Round.saved(self) -> SavedRound {
-  SavedRound { clues: @clues, across: @across.saved(), down: @down.saved() }
+  SavedRound { clues: @clues, across: @across.saved(), down: @down.saved(), ruled_out: @ruled_out }
 }
 
 // This is none if what was saved breaks the game's rules.
@@ -63,7 +75,16 @@ pub fn Round.restore(puzzle: Puzzle, saved: SavedRound, listed: [Word]) -> Round
   if down.letters.size != puzzle.pattern.length(:down) { return none }
   if not saved.clues.has(puzzle.clue) { return none }
   if not puzzle.answers.any(pair => has_all(pair, saved.clues)) { return none }
-  Round { puzzle, clues: saved.clues, across, down }
+  if not puzzle.answers.all(pair => saved.ruled_out.spares(pair)) { return none }
+  if not are_all_listed(saved.ruled_out, puzzle.pattern, listed) { return none }
+  Round { puzzle, clues: saved.clues, ruled_out: saved.ruled_out, across, down }
+}
+
+// Each word is from its own side's list.
+pub fn are_all_listed(ruled_out: RuledOut, pattern: Pattern, listed: [Word]) -> Bool {
+  Side.all.all(side => {
+    ruled_out.words(side).all(word => word.size == pattern.length(side) and listed.has(word))
+  })
 }
 
 pub spec fn Round.is_typed_or_picked(self, listed: [Word]) -> Bool {
@@ -72,6 +93,7 @@ pub spec fn Round.is_typed_or_picked(self, listed: [Word]) -> Bool {
 
 pub proof fn a_round_comes_back_as_it_was_left(round: Round, listed: [Word]) {
   require round.is_typed_or_picked(listed)
+  require are_all_listed(round.ruled_out, round.puzzle.pattern, listed)
   claim Round.restore(round.puzzle, round.saved(), listed) == round
 }
 
@@ -104,10 +126,42 @@ pub fn Round.revealed(self, stripe: Stripe) -> Letter? {
 
 // Even a revealed letter can be written over, since a pair that lacks it may still win.
 pub fn Round.write(edit self, stripe: Stripe, letter: Letter?) {
+  claim @ruled_out == old @ruled_out
+
   @line_to_change(stripe.side).write(stripe.position, letter)
 }
 
-pub fn Round.pick(edit self, side: Side, word: Word) { @line_to_change(side).pick(word) }
+pub fn Round.pick(edit self, side: Side, word: Word, listed: [Word]) {
+  // If the word is now on the loom and clashes, the listed words with that same fault are ruled
+  // out. No other word is.
+  claim every other: Word {
+    @ruled_out.has(side, other)
+      == ((old @ruled_out).has(side, other)
+        or (@line(side).spells(word)
+          and @clash(side) is some((one, another))
+          and listed.has(other)
+          and other.size == word.size
+          and (other[one.position] == other[another.position])
+            == (word[one.position] == word[another.position])))
+  }
+
+  claim @ruled_out.words(opposite(side)) == (old @ruled_out).words(opposite(side))
+
+  @line_to_change(side).pick(word)
+  if @line(side).word() != word { return }
+  (one, another) = @clash(side) else return
+  are_same = word[one.position] == word[another.position]
+  faulty = listed.filter(other => {
+    other.size == word.size and (other[one.position] == other[another.position]) == are_same
+  })
+
+  @ruled_out.words(side).extend(faulty)
+}
+
+// The words that a side's search finds, and that aren't ruled out.
+pub fn Round.words_left(self, side: Side, listed: [Word]) -> List<Word> {
+  @line(side).candidates(listed).filter(word => not @ruled_out.has(side, word))
+}
 
 // This leaves just the revealed letters.
 pub fn Round.clear(edit self, side: Side) {
@@ -116,7 +170,7 @@ pub fn Round.clear(edit self, side: Side) {
   }
 
   claim @line(opposite(side)) == old @line(opposite(side))
-  claim @puzzle == old @puzzle and @clues == old @clues
+  claim @puzzle == old @puzzle and @clues == old @clues and @ruled_out == old @ruled_out
 
   @line_to_change(side) = Line(@puzzle.pattern.length(side))
   for stripe in @stripes(side) { @write(stripe, @revealed(stripe)) }
@@ -352,7 +406,7 @@ pub fn Round.take_hint(edit self) {
   }
 
   // A player who's on the way to any answer loses no letter, and is still on the way to one.
-  claim @puzzle == old @puzzle
+  claim @puzzle == old @puzzle and @ruled_out == old @ruled_out
   claim if (old self).could_win() {
     @could_win() and @across.keeps(old @across) and @down.keeps(old @down)
   }

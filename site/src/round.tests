@@ -2,6 +2,7 @@ import ./pattern { Pattern }
 import ./puzzle { clues_for }
 import ./samples { pair, word }
 import ./swatches { Swatch }
+import ./vocabulary
 import ./words { spell }
 
 fn few_words() -> List<Word> {
@@ -29,8 +30,8 @@ test "the revealed letter is filled in, and can be erased and brought back" {
   expect on_loom(round) == "_p___ ____" and offered(round, :across) == ["spool"]
   round.write(Stripe { side: :across, position: 1 }, none)
   expect offered(round, :across) == ["spool", "stool", "sheep"]
-  round.pick(:across, word("sheep"))
-  round.pick(:down, word("peel"))
+  round.pick(:across, word("sheep"), few_words())
+  round.pick(:down, word("peel"), few_words())
   expect round.attempt() == pair("sheep", "peel")
   round.clear(:across)
   expect on_loom(round) == "_p___ peel" and round.attempt() is none
@@ -38,17 +39,17 @@ test "the revealed letter is filled in, and can be erased and brought back" {
 
 test "picking a word leaves the list alone, and picking it again puts it back" {
   var round = sample_round()
-  round.pick(:down, word("loom"))
+  round.pick(:down, word("loom"), few_words())
   expect on_loom(round) == "_p___ loom" and offered(round, :down) == ["loom", "peel"]
-  round.pick(:down, word("loom"))
+  round.pick(:down, word("loom"), few_words())
   expect on_loom(round) == "_p___ ____"
 }
 
 test "each square is compared with the pattern once it has both its letters" {
   var round = sample_round()
   expect Square.all.map(kind => round.count([kind])) == [15, 5, 0, 0, 0]
-  round.pick(:across, word("spool"))
-  round.pick(:down, word("lops"))
+  round.pick(:across, word("spool"), few_words())
+  round.pick(:down, word("lops"), few_words())
   expect Square.all.map(kind => round.count([kind])) == [13, 0, 3, 2, 2]
   expect (round.square(4, 0), round.square(3, 2), round.square(0, 3)) == (:matched, :missed, :stray)
 }
@@ -56,19 +57,19 @@ test "each square is compared with the pattern once it has both its letters" {
 test "solid squares carry letters to the other word, and replace those carried before" {
   var round = sample_round()
   expect not round.can_carry_to(:down)
-  round.pick(:across, word("spool"))
+  round.pick(:across, word("spool"), few_words())
   round.carry_to(:down)
   expect on_loom(round) == "spool loo_" and not round.can_carry_to(:down)
-  round.pick(:down, word("loom"))
+  round.pick(:down, word("loom"), few_words())
   expect not round.can_carry_to(:across)
-  round.pick(:across, word("sheep"))
+  round.pick(:across, word("sheep"), few_words())
   round.carry_to(:down)
   expect on_loom(round) == "sheep pee_"
 }
 
 test "squares that disagree carry nothing" {
   var round = sample_round()
-  round.pick(:across, word("spear"))
+  round.pick(:across, word("spear"), few_words())
   round.carry_to(:down)
   expect on_loom(round) == "spear r___"
 }
@@ -77,7 +78,7 @@ test "a word clashes if it repeats letters in the wrong places" {
   (text, expected) =
     each(("spear", some((2, 3))), ("spoos", some((0, 4))), ("ssool", none), ("sheep", none))
   var round = sample_round()
-  round.pick(:across, word(text))
+  round.pick(:across, word(text), few_words())
   expect round.clash(:across).map(((one, other)) => (Int(one.position), Int(other.position)))
     == expected
 }
@@ -92,7 +93,7 @@ fn round_after(moves: [Move]) -> Round {
         round.write(round.stripes(side)[at % round.stripes(side).size], letter)
       :pick(side, at) => {
         choices = round.line(side).candidates(few_words())
-        if not choices.is_empty() { round.pick(side, choices[at % choices.size]) }
+        if not choices.is_empty() { round.pick(side, choices[at % choices.size], few_words()) }
       }
       :clear(side) => round.clear(side)
       :carry(side) => round.carry_to(side)
@@ -152,8 +153,8 @@ fn fits(letters: Str, answer: Str) -> Bool {
 test "hints replace a wrong word, and leave a right one whichever answer it's from" {
   across = each("kitten", "mitten")
   var round = Round(Swatch { level: :scarf, number: 4 }.puzzle())
-  round.pick(:across, word(across))
-  round.pick(:down, word("plant"))
+  round.pick(:across, word(across), vocabulary.listed)
+  round.pick(:down, word("plant"), vocabulary.listed)
   for _ in 0..11 { round.take_hint() }
   expect on_loom(round) == "{across} giant"
 }

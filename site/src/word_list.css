@@ -9,11 +9,14 @@
 }
 
 header {
-  display: flex;
+  display: grid;
+  grid-template-columns: 1fr auto;
   align-items: center;
-  justify-content: space-between;
-  padding: 0.5rem 0.4rem 0.4rem 0.7rem;
+  padding: 0.3rem 0.4rem 0.4rem 0.7rem;
 }
+
+/* This has a row to itself, so that the words stay put when it gets longer. */
+.tally { grid-area: 2 / 1 / auto / -1; }
 
 h3 { margin: 0; }
 
@@ -43,6 +46,7 @@ h3 { margin: 0; }
   text-align: start;
 }
 
+.words .ruled-out { color: var(--muted-foreground); text-decoration: line-through 1px; }
 .words button:hover { background: var(--linen); }
 .words button[aria-pressed="true"] { background: var(--primary); color: var(--primary-foreground); }
 

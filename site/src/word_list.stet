@@ -8,6 +8,7 @@ import ./words { Side, capitals }
 pub view WordList(side: Side) {
   live line = game.round.line(side)
   live candidates = @line.candidates(vocabulary.listed)
+  live left = game.round.words_left(side, vocabulary.listed).size
   live total = vocabulary.of_length(@line.letters.size).size
   live chosen = @candidates.find_where(word => word == @line.word())
 
@@ -22,10 +23,11 @@ pub view WordList(side: Side) {
 
   <section class="word-list" aria-label="Words {side.name}">
     <header>
-      <div>
-        <h3>{side.title}</h3>
-        <small class="tally">"{@candidates.size} of {@total}"</small>
-      </div>
+      <h3>{side.title}</h3>
+      <small class="tally">
+        "{@candidates.size} of {@total}"
+        if @left < @candidates.size { ", {@left} left" }
+      </small>
       <button
         class="ghost icon small"
         aria-label="Clear {side.name}"
@@ -51,8 +53,11 @@ pub view WordList(side: Side) {
       key={@line.search.map(letter => letter?.name else "_").join("")}
     >
       for index, word in @candidates key capitals(word) {
+        is_ruled_out = game.round.ruled_out.has(side, word)
         <button
           class="plain"
+          class.ruled-out={is_ruled_out}
+          aria-label={if is_ruled_out { some("{capitals(word)}, ruled out") } else { none }}
           aria-pressed={@chosen == index}
           tabindex={if index == (@chosen else 0) { 0 } else { -1 }}
           on.click={game.pick(side, word)}

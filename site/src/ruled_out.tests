@@ -1,0 +1,121 @@
+import test_tabs { BrowserTab, css }
+import ./playing { both_words, open_game, pick, tallies, type_word, verdict }
+
+with test_tabs
+
+fn struck(tab: BrowserTab) -> Text { tab.texts(css(".ruled-out")).join(" ") }
+
+fn listed_down(tab: BrowserTab) -> Text { tab.texts(css("#words-down button")).join(" ") }
+
+test "picking a word that clashes rules out all that break that sentence, shown or not" {
+  set_time_limit(120s)
+  tab = open_game()
+  pick(tab, "BEAR")
+  expect verdict(tab) == "The solid squares say that down letters 2 and 3 must be the same."
+  expect listed_down(tab) == "BEAR BEER BOAR DEER DOOR DYER FAIR HOUR MOOR PEAR PIER STAR YEAR"
+  expect struck(tab) == "BEAR BOAR DYER FAIR HOUR PEAR PIER STAR YEAR"
+  expect tab.name_of(css("#words-down button:nth-child(1)")) == "BEAR, ruled out"
+  expect tab.name_of(css("#words-down button:nth-child(2)")) == "BEER"
+  expect tallies(tab) == ["276 of 276", "13 of 288, 4 left"]
+  pick(tab, "BEAR")
+  expect both_words(tab) == "_____ ___R" and tallies(tab) == ["276 of 276", "13 of 288, 4 left"]
+  tab.press_in("Down letter 4", "delete")
+  expect tallies(tab) == ["276 of 276", "288 of 288, 41 left"]
+
+  // This search finds no word that's ruled out.
+  type_word(tab, "Down", "doo")
+  expect tallies(tab) == ["276 of 276", "1 of 288"]
+}
+
+test "only a word's first clash counts, and another word's adds to it" {
+  set_time_limit(120s)
+  tab = open_game("/?size=kilt&swatch=7")
+  pick(tab, "TREASURE")
+  expect verdict(tab) == "The solid squares say that across letters 2 and 7 must differ."
+  expect tallies(tab)[0] == "17 of 303, 13 left"
+  expect struck(tab) == "CROCKERY GREENERY TREASURE TROUSERS"
+  pick(tab, "BRACELET")
+  expect tallies(tab)[0] == "17 of 303, 12 left"
+}
+
+test "typing, weaving and hints rule nothing out, but pressing a typed word picks it" {
+  set_time_limit(120s)
+  tab = open_game()
+  type_word(tab, "Across", "abbey")
+  type_word(tab, "Down", "bear")
+  tab.click("Weave it")
+  expect tallies(tab) == ["1 of 276", "1 of 288"]
+  for button in ["Hint", "Clear across"] { tab.click(button) }
+  expect tallies(tab) == ["27 of 276", "1 of 288"]
+  pick(tab, "BEAR")
+  tab.click("Clear down")
+  expect tallies(tab) == ["27 of 276", "13 of 288, 4 left"]
+}
+
+test "ruled-out words come back with their own swatch, until Start over" {
+  set_time_limit(120s)
+  tab = open_game()
+  for button in ["BEAR", "Clear down", "Skip"] { tab.click(button) }
+  expect struck(tab) == "" and tallies(tab)[1] == "288 of 288"
+  tab.reload()
+  tab.type("Swatch", "No. 1")
+  expect both_words(tab) == "_____ ___R" and tallies(tab)[1] == "13 of 288, 4 left"
+  expect tab.is_enabled("Start over")
+  tab.click("Share this swatch")
+  expect (tab.copied() else "").ends_with("/?size=ribbon&swatch=1")
+  tab.click("Start over")
+  tab.reload()
+  expect tallies(tab)[1] == "13 of 288" and tab.is_disabled("Start over")
+}
+
+test "of two tabs' changes the later stands whole, with just its own ruled-out words" {
+  set_time_limit(120s)
+  (one, other) = (open_game(), open_game())
+  pick(one, "ABBEY")
+  pick(other, "BEAR")
+  expect tallies(one) == ["276 of 276, 263 left", "13 of 288"]
+  one.reload()
+  for tab in [one, other] {
+    expect both_words(tab) == "_____ BEAR" and tallies(tab) == ["276 of 276", "13 of 288, 4 left"]
+  }
+}
+
+// The page wrote this, before words could be ruled out, after two hints and a pick of BEAR.
+const old_save: Text = `{"clues":[{"stripe":{"side":"down","position":3},"letter":"r"},`
+  + `{"stripe":{"side":"across","position":0},"letter":"b"},`
+  + `{"stripe":{"side":"down","position":0},"letter":"b"}],`
+  + `"across":{"letters":["b",null,null,null,null],"search":["b",null,null,null,null]},`
+  + `"down":{"letters":["b","e","a","r"],"search":["b",null,null,"r"]}}`
+
+test "an old save opens as it was left, and putting its word back rules nothing out" {
+  set_time_limit(120s)
+  tab = open_game()
+  tab.store_file("rounds/ribbon-1", old_save.bytes)
+  tab.reload()
+  expect both_words(tab) == "B____ BEAR" and tab.count(css(".revealed")) == 3
+  expect tallies(tab) == ["27 of 276", "3 of 288"] and struck(tab) == ""
+  pick(tab, "BEAR")
+  expect both_words(tab) == "B____ B__R" and struck(tab) == ""
+}
+
+test "a save opens fresh if it rules out a word of any answer, or one that isn't in its list" {
+  set_time_limit(120s)
+  tab = open_game()
+  for word in ["ABBEY", "BEAR"] { pick(tab, word) }
+  whole = tab.stored_file("rounds/ribbon-1")?.text() else panic("it wasn't saved")
+  (across, down) = (`["a","p","p","l","e"]`, `["b","o","a","r"]`)
+  for (part, altered) in [
+    (down, `["p","e","e","l"]`),
+    (down, `["b","e","e","r"]`),
+    (across, `["p","l","u","m","e"]`),
+    (across, `["p","e","e","l"]`),
+    (down, `["b","x","a","r"]`),
+    (down, "[]"),
+  ] {
+    expect whole.contains(part)
+    tab.store_file("rounds/ribbon-1", whole.replace(part, altered).bytes)
+    tab.reload()
+    expect both_words(tab) == "_____ ___R" and tallies(tab) == ["276 of 276", "13 of 288"]
+    expect tab.is_disabled("Start over")
+  }
+}
