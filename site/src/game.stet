@@ -85,7 +85,7 @@ pub fn pick(side: Side, word: Word) { make_move(it => it.pick(side, word, vocabu
 
 pub fn clear(side: Side) { make_move(it => it.clear(side)) }
 
-pub fn carry_to(side: Side) { make_move(it => it.carry_to(side)) }
+pub fn carry_to(side: Side) { make_move(it => it.carry_to(side, vocabulary.listed)) }
 
 pub fn take_hint() { make_move(it => it.take_hint()) }
 

@@ -2,7 +2,7 @@
 import json { Json }
 import ./letters { Letter }
 import ./line { Line, SavedLine }
-import ./pattern { Pattern, reproduces }
+import ./pattern { Pattern, is_answer, reproduces }
 import ./puzzle { Clue, Puzzle, Stripe, clues_for }
 import ./ruled_out { RuledOut }
 import ./words { Pair, Side, Word }
@@ -197,7 +197,7 @@ pub spec fn Round.could_win(self) -> Bool {
   any pair in @puzzle.answers { @leads_to(pair) }
 }
 
-spec fn opposite(side: Side) -> Side {
+fn opposite(side: Side) -> Side {
   if side == :across { :down } else { :across }
 }
 
@@ -253,14 +253,56 @@ fn Round.carried_search(self, side: Side) -> List<Letter?> {
   })
 }
 
-// Whether carrying would add or change a letter on the loom.
-pub fn Round.can_carry_to(self, side: Side) -> Bool {
+// The word on this side of the loom, if it's whole and listed, and is in no answer.
+fn Round.dead_end(self, side: Side, listed: [Word]) -> Word? {
+  word = try @line(side).word()
+  if not listed.has(word) or @puzzle.answers.any(pair => pair.word(side) == word) { return none }
+  word
+}
+
+// For a puzzle that was made from these words, a dead end is one that none of them can partner.
+pub proof fn a_dead_end_has_no_partner(round: Round, side: Side, word: Word, listed: [Word]) {
+  spec pattern = round.puzzle.pattern
+
+  require every pair: Pair {
+    round.puzzle.answers.has(pair) == is_answer(pair, pattern, listed)
+  }
+
+  claim (round.dead_end(side, listed) == word)
+    == (round.line(side).spells(word) and listed.has(word) and every partner in listed {
+      if side == :across {
+        not reproduces(word, partner, pattern)
+      } else {
+        not reproduces(partner, word, pattern)
+      }
+    })
+}
+
+// Whether carrying would rule out a dead end, or else add or change a letter on the loom.
+pub fn Round.can_carry_to(self, side: Side, listed: [Word]) -> Bool {
+  from = opposite(side)
+  if @dead_end(from, listed) is some(word) { return not @ruled_out.has(from, word) }
   search = @carried_search(side)
   @stripes(side)
     .any(stripe => search[stripe.position] is some(letter) and @letter(stripe) != letter)
 }
 
-pub fn Round.carry_to(edit self, side: Side) {
+pub fn Round.carry_to(edit self, side: Side, listed: [Word]) {
+  // From a dead end, this rules out that one word and changes no letters. It rules out no other.
+  spec found = old @dead_end(opposite(side), listed)
+  claim every word: Word {
+    @ruled_out.has(opposite(side), word)
+      == ((old @ruled_out).has(opposite(side), word) or found == word)
+  }
+
+  claim @ruled_out.words(side) == (old @ruled_out).words(side)
+  claim found is none or (@across == old @across and @down == old @down)
+
+  if @dead_end(opposite(side), listed) is some(word) {
+    @ruled_out.words(opposite(side)).add(word)
+    return
+  }
+
   search = @carried_search(side)
   for position, letter in search { @line_to_change(side).write(position, letter) }
 }

@@ -56,21 +56,21 @@ test "each square is compared with the pattern once it has both its letters" {
 
 test "solid squares carry letters to the other word, and replace those carried before" {
   var round = sample_round()
-  expect not round.can_carry_to(:down)
+  expect not round.can_carry_to(:down, few_words())
   round.pick(:across, word("spool"), few_words())
-  round.carry_to(:down)
-  expect on_loom(round) == "spool loo_" and not round.can_carry_to(:down)
+  round.carry_to(:down, few_words())
+  expect on_loom(round) == "spool loo_" and not round.can_carry_to(:down, few_words())
   round.pick(:down, word("loom"), few_words())
-  expect not round.can_carry_to(:across)
+  expect not round.can_carry_to(:across, few_words())
   round.pick(:across, word("sheep"), few_words())
-  round.carry_to(:down)
+  round.carry_to(:down, few_words())
   expect on_loom(round) == "sheep pee_"
 }
 
 test "squares that disagree carry nothing" {
   var round = sample_round()
   round.pick(:across, word("spear"), few_words())
-  round.carry_to(:down)
+  round.carry_to(:down, few_words())
   expect on_loom(round) == "spear r___"
 }
 
@@ -96,7 +96,7 @@ fn round_after(moves: [Move]) -> Round {
         if not choices.is_empty() { round.pick(side, choices[at % choices.size], few_words()) }
       }
       :clear(side) => round.clear(side)
-      :carry(side) => round.carry_to(side)
+      :carry(side) => round.carry_to(side, few_words())
       :hint => round.take_hint()
     }
   }
@@ -117,7 +117,7 @@ test "Carry over never rules out an answer that the loom could have become" (mov
     for side in Side.all {
       var round = round_after(moves[..done])
       possible = sample_answers.filter(answer => fits(on_loom(round), answer))
-      if round.can_carry_to(side) { round.carry_to(side) }
+      if round.can_carry_to(side, few_words()) { round.carry_to(side, few_words()) }
       expect possible.all(answer => fits(on_loom(round), answer))
     }
   }

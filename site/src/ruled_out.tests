@@ -1,7 +1,13 @@
 import test_tabs { BrowserTab, css }
-import ./playing { both_words, open_game, pick, tallies, type_word, verdict }
+import ./playing { both_words, chest_of, open_game, pick, tallies, type_word, verdict }
 
 with test_tabs
+
+const to_across = "Carry over to the word across"
+const to_down = "Carry over to the word down"
+
+const door_is_a_dead_end =
+  "DOOR is a dead end: no listed word across meets it at just the solid squares."
 
 fn struck(tab: BrowserTab) -> Text { tab.texts(css(".ruled-out")).join(" ") }
 
@@ -50,6 +56,75 @@ test "typing, weaving and hints rule nothing out, but pressing a typed word pick
   pick(tab, "BEAR")
   tab.click("Clear down")
   expect tallies(tab) == ["27 of 276", "13 of 288, 4 left"]
+}
+
+test "Carry over from a dead end rules out that one word, and a win leaves it so" {
+  set_time_limit(120s)
+  tab = open_game()
+  for word in ["BEAR", "DOOR"] { pick(tab, word) }
+  expect struck(tab) == "BEAR BOAR DYER FAIR HOUR PEAR PIER STAR YEAR"
+  tab.click(to_across)
+  expect both_words(tab) == "_____ DOOR" and tab.is_disabled(to_across)
+  expect tallies(tab) == ["276 of 276", "13 of 288, 3 left"]
+  expect verdict(tab) == door_is_a_dead_end
+  pick(tab, "BEER")
+  tab.click(to_across)
+  expect both_words(tab) == "BR__E BEER" and tab.texts(css("#words-across button")) == ["BRIDE"]
+  for button in ["BRIDE", "Weave it"] { tab.click(button) }
+  expect verdict(tab) == "A perfect match! BRIDE × BEER weaves this swatch."
+  expect tallies(tab) == ["1 of 276", "13 of 288, 3 left"]
+}
+
+test "a word isn't a dead end if its only partner lacks the revealed letter" {
+  set_time_limit(120s)
+  tab = open_game()
+  for button in ["PLUME", to_down] { tab.click(button) }
+  expect both_words(tab) == "PLUME PEER" and tallies(tab) == ["276 of 276", "0 of 288"]
+  tab.press_in("Down letter 4", "l")
+  tab.click("Weave it")
+  expect verdict(tab) == "A perfect match! PLUME × PEEL weaves this swatch." and struck(tab) == ""
+}
+
+test "a word is a dead end though another has its carried letters, and can still be woven" {
+  set_time_limit(120s)
+  tab = open_game("/?size=ribbon&swatch=14")
+  for button in ["BOOK", to_across] { tab.click(button) }
+  expect both_words(tab) == "_____ BOOK" and tallies(tab) == ["276 of 276", "23 of 288, 22 left"]
+  pick(tab, "BROOK")
+  expect verdict(tab) == "The solid squares say that across letters 3 and 4 must differ."
+  expect tallies(tab)[0] == "276 of 276, 245 left"
+  tab.click("Weave it")
+  expect verdict(tab) == "A fine cloth, but not this one. 2 squares should be speckled."
+  expect chest_of(tab) == ["BROOK × BOOK"]
+}
+
+test "a typed word is a dead end if it's listed, even with no letters to carry" {
+  set_time_limit(120s)
+  tab = open_game()
+  type_word(tab, "Down", "poor")
+  tab.click(to_across)
+  expect both_words(tab) == "PR__O POOR" and tallies(tab) == ["0 of 276", "0 of 288"]
+  type_word(tab, "Across", "drxxo")
+  type_word(tab, "Down", "door")
+  tab.click(to_across)
+  expect both_words(tab) == "DRXXO DOOR" and tallies(tab) == ["0 of 276", "1 of 288, 0 left"]
+
+  // Its clash rules out nothing else, since it wasn't picked.
+  type_word(tab, "Down", "bear")
+  for button in [to_across, "Clear down"] { tab.click(button) }
+  expect struck(tab) == "BEAR DOOR"
+}
+
+test "the advice gives a clash before a dead end, and a dead end across before one down" {
+  set_time_limit(120s)
+  tab = open_game()
+  for button in ["DOOR", to_across, "ACORN"] { tab.click(button) }
+  expect verdict(tab) == door_is_a_dead_end
+  tab.click(to_down)
+  expect verdict(tab)
+    == "ACORN is a dead end: no listed word down meets it at just the solid squares."
+  pick(tab, "BEAR")
+  expect verdict(tab) == "The solid squares say that down letters 2 and 3 must be the same."
 }
 
 test "ruled-out words come back with their own swatch, until Start over" {

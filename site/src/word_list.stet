@@ -41,7 +41,7 @@ pub view WordList(side: Side) {
       class="carry small"
       aria-label="Carry over to the word {side.name}"
       data-tip="Search for the letters that the solid squares carry from the other word"
-      disabled={not game.round.can_carry_to(side)}
+      disabled={not game.round.can_carry_to(side, vocabulary.listed)}
       on.click={game.carry_to(side)}
     >
       "Carry over"
