@@ -42,6 +42,12 @@ pub view Help() {
           "A red cross marks a square that’s wrong."
         </li>
         <li>
+          <b>"Rule words out. "</b>
+          "Pick a word whose own letters clash, and every word with that fault is struck through. "
+          "So is a word that no other fits, when you carry over from it. "
+          "The switch below the lists hides them, and Start over brings them back."
+        </li>
+        <li>
           <b>"Weave it. "</b>
           "Any listed pair that makes the pattern wins, even without the ★ letter. "
           "Right or wrong, the cloth goes in your chest."

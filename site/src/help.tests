@@ -6,7 +6,7 @@ test "reading the rules leaves the loom as it was" with test_tabs {
   tab = open_game()
   tab.click("BEER")
   tab.click("How to play")
-  expect tab.is_visible("A plaid is two words, compared")
+  expect tab.is_visible("A plaid is two words, compared") and tab.is_visible("Rule words out.")
   tab.click("Got it")
   expect not tab.is_visible("A plaid is two words, compared") and boxes(tab, "Down") == "BEER"
 }

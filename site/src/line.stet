@@ -98,14 +98,15 @@ pub fn Line.misfits(self, word: Word) -> Int {
   count
 }
 
+pub spec fn Line.finds(self, word: Word, listed: [Word]) -> Bool {
+  listed.has(word)
+    and word.size == @search.size
+    and every i in 0..word.size { @search[i] is none or @search[i] == word[i] }
+}
+
 pub fn Line.candidates(self, listed: [Word]) -> List<Word> {
   // The search never hides a word that fits it, or shows one that doesn't.
-  claim every word: Word {
-    result.has(word)
-      == (listed.has(word)
-        and word.size == @search.size
-        and every i in 0..word.size { @search[i] is none or @search[i] == word[i] })
-  }
+  claim every word: Word { result.has(word) == @finds(word, listed) }
 
   listed.filter(word => fits(word, @search))
 }

@@ -55,3 +55,5 @@ pub fn both_words(tab: BrowserTab) -> Text { "{boxes(tab, "Across")} {boxes(tab,
 pub fn tallies(tab: BrowserTab) -> List<Text> { tab.texts(css(".tally")) }
 
 pub fn verdict(tab: BrowserTab) -> Text { tab.texts(css(".verdict")).join("") }
+
+pub fn listed_down(tab: BrowserTab) -> Text { tab.texts(css("#words-down button")).join(" ") }

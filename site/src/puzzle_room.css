@@ -42,7 +42,7 @@
 .lists {
   grid-area: lists;
   display: grid;
-  grid-template: minmax(0, 1fr) / repeat(2, minmax(0, 1fr));
+  grid-template: minmax(0, 1fr) auto / repeat(2, minmax(0, 1fr));
   gap: 0.5rem;
   contain: size;
 }
@@ -61,7 +61,7 @@
 
 @media (max-width: 700px) {
   .room {
-    grid-template: "brief" auto "loom" auto "lists" 17rem "actions" auto "cloth" auto / minmax(0, 28rem);
+    grid-template: "brief" auto "loom" auto "lists" 19rem "actions" auto "cloth" auto / minmax(0, 28rem);
   }
 
   .brief h2 { font-size: 1.25rem; }

@@ -6,7 +6,7 @@ import ./game
 import ./keepsake { Keepsake }
 import ./vocabulary
 import ./swatch_picker { SwatchPicker }
-import ./word_list { WordList }
+import ./word_list { HideSwitch, WordList }
 import ./words { Pair, Side, read_pair }
 
 const example = read_pair("otter", "trout") else panic("not a pair")
@@ -33,6 +33,7 @@ pub view PuzzleRoom() {
     </form>
     <div class="lists">
       for side in Side.all { <WordList side={side}/> }
+      <HideSwitch/>
     </div>
     <Actions/>
     <Cloth/>

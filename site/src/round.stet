@@ -160,7 +160,30 @@ pub fn Round.pick(edit self, side: Side, word: Word, listed: [Word]) {
 
 // The words that a side's search finds, and that aren't ruled out.
 pub fn Round.words_left(self, side: Side, listed: [Word]) -> List<Word> {
+  claim every word: Word {
+    result.has(word) == (@line(side).finds(word, listed) and not @ruled_out.has(side, word))
+  }
+
   @line(side).candidates(listed).filter(word => not @ruled_out.has(side, word))
+}
+
+// What a side's list shows while ruled-out words are hidden.
+pub fn Round.words_unhidden(self, side: Side, listed: [Word]) -> List<Word> {
+  claim every word: Word {
+    result.has(word)
+      == (@line(side).finds(word, listed)
+        and (not @ruled_out.has(side, word) or @line(side).spells(word)))
+  }
+
+  // Hiding never takes away a word of an answer.
+  claim every pair in @puzzle.answers {
+    every word: Word {
+      if word == pair.word(side) and @line(side).finds(word, listed) { result.has(word) }
+    }
+  }
+
+  on_loom = @line(side).word()
+  @line(side).candidates(listed).filter(word => word == on_loom or not @ruled_out.has(side, word))
 }
 
 // This leaves just the revealed letters.

@@ -1,5 +1,5 @@
 import test_tabs { BrowserTab, css }
-import ./playing { both_words, chest_of, open_game, pick, tallies, type_word, verdict }
+import ./playing { both_words, chest_of, listed_down, open_game, pick, tallies, type_word, verdict }
 
 with test_tabs
 
@@ -10,8 +10,6 @@ const door_is_a_dead_end =
   "DOOR is a dead end: no listed word across meets it at just the solid squares."
 
 fn struck(tab: BrowserTab) -> Text { tab.texts(css(".ruled-out")).join(" ") }
-
-fn listed_down(tab: BrowserTab) -> Text { tab.texts(css("#words-down button")).join(" ") }
 
 test "picking a word that clashes rules out all that break that sentence, shown or not" {
   set_time_limit(120s)

@@ -16,7 +16,7 @@ header {
 }
 
 /* This has a row to itself, so that the words stay put when it gets longer. */
-.tally { grid-area: 2 / 1 / auto / -1; }
+.tally { grid-area: 2 / 1 / auto / -1; font-size: 0.8rem; }
 
 h3 { margin: 0; }
 
@@ -28,10 +28,17 @@ h3 { margin: 0; }
   border-top: 1px dashed var(--border);
   overflow-y: auto;
   padding: 0.25rem;
+  outline-offset: -2px;
   scrollbar-width: thin;
 }
 
 .words p { padding: 0.45rem; }
+
+/* This stays in sight below a long list, and a word that gets the focus scrolls clear of it. */
+.none-left { position: sticky; bottom: -0.25rem; margin: 0; background: var(--card); }
+.words:has(.none-left) { scroll-padding-bottom: 5rem; }
+
+.hide-switch { grid-column: 1 / -1; justify-self: center; }
 
 /* The letters line up, so that the eye can run down one position. */
 .words button {
