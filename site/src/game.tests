@@ -196,7 +196,7 @@ fn link_to_open_swatch(tab: BrowserTab) -> Text {
 
 // The letters, the number of stars, the picked words and what the searches found.
 fn look_of_loom(tab: BrowserTab) -> Text {
-  lists = tab.texts(css(".tally, .words [aria-pressed=true], .words button:last-child"))
+  lists = tab.texts(css(".tally, .words [aria-pressed=true], .words button:last-of-type"))
   "{both_words(tab)}, {tab.count(css(".revealed"))} stars, {lists.join(", ")}"
 }
 
