@@ -140,12 +140,26 @@ wherever they aren't proved.
 
 **A word that's in any answer of a swatch is never ruled out there, whatever is done or was saved.**
 
+- *Proved:* That holds of every round, including one that's restored from any save at all. Hiding
+  takes from a list just the ruled-out words that aren't on the loom, and so never a word of an answer.
+- *Only tested:* That the page strikes through, hides and counts the words that the round says, and
+  where the focus goes.
+
 **A word stays ruled out until Start over, and only on its own swatch.**
+
+- *Proved:* No move brings a ruled-out word back, and a new round has none. A pick that clashes rules
+  out just the listed words of its side with the same fault. Carrying from a whole listed word that
+  no listed word can partner rules out just that word, and changes no letters. Other picks and
+  carries rule nothing out, and nor do typing, Clear and hints.
+- *Only tested:* That the clash that counts is the one that the advice names, and when *Carry over*
+  is enabled, which are compared with a plain model. Page tests cover the advice on a dead end,
+  Start over, and that each swatch's words are saved with it alone.
+- *Not kept:* Words that one tab ruled out, if another tab changes that swatch later from its own loom.
 
 **A swatch comes back exactly as it was left, and nothing that's done on one changes another.**
 
-- *Proved:* A round whose words were typed, or picked from their lists, is restored unchanged from
-  what's saved of it.
+- *Proved:* A round whose words were typed, or picked from their lists, and whose ruled-out words are
+  from those lists, is restored unchanged from what's saved of it.
 - *Only tested:* That play makes only such rounds, that they survive being written as text, and that
   the page saves every move under its own swatch and reads it back by every way of opening one.
 
@@ -176,7 +190,7 @@ It's all in site/src, with each file's tests and styles beside it. The scripts a
 
 | Part | Files |
 |-|-|
-| Rules, with no vars or views | letters, words, vocabulary, pattern, puzzle, swatches, line, round, advice, fabric, progress, chest, typing, old_text |
+| Rules, with no vars or views | letters, words, vocabulary, pattern, puzzle, swatches, line, ruled_out, round, advice, fabric, progress, chest, typing, old_text |
 | Painting | paint, swatch_picture, hanging |
 | State, saving and links | game, kept, marks, old_saves, sharing |
 | Views | app, puzzle_room, board, word_list, swatch_picker, free_loom, chest_room, keepsake, help |

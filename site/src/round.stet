@@ -81,7 +81,11 @@ pub fn Round.restore(puzzle: Puzzle, saved: SavedRound, listed: [Word]) -> Round
 }
 
 // Each word is from its own side's list.
-pub fn are_all_listed(ruled_out: RuledOut, pattern: Pattern, listed: [Word]) -> Bool {
+fn are_all_listed(ruled_out: RuledOut, pattern: Pattern, listed: [Word]) -> Bool {
+  claim result == every side: Side {
+    every word in ruled_out.words(side) { word.size == pattern.length(side) and listed.has(word) }
+  }
+
   Side.all.all(side => {
     ruled_out.words(side).all(word => word.size == pattern.length(side) and listed.has(word))
   })
