@@ -532,9 +532,26 @@ pub fn Round.count(self, kinds: [Square]) -> Int {
     any column in 0..@puzzle.pattern.length(:across) { kinds.has(@square(column, row)) }
   }
 
-  @stripes(:down).sum(row => {
-    @stripes(:across).count(column => kinds.has(@square(column.position, row.position)))
-  })
+  var total = 0
+  for row in 0..@puzzle.pattern.length(:down) {
+    invariant total >= 0
+      and (total > 0) == any done in 0..row {
+        any column in 0..@puzzle.pattern.length(:across) { kinds.has(@square(column, done)) }
+      }
+
+    total += @count_in_row(row, kinds)
+  }
+
+  total
+}
+
+fn Round.count_in_row(self, row: Size, kinds: [Square]) -> Size {
+  claim (result > 0)
+    == any column in 0..@puzzle.pattern.length(:across) { kinds.has(@square(column, row)) }
+
+  columns = @stripes(:across)
+  prove every column in 0..@puzzle.pattern.length(:across) { columns[column].position == column }
+  columns.count(column => kinds.has(@square(column.position, row)))
 }
 
 // Once both words are filled in, a square is crossed exactly if the judge finds the pattern wrong.
