@@ -141,7 +141,8 @@ wherever they aren't proved.
 **A word that's in any answer of a swatch is never ruled out there, whatever is done or was saved.**
 
 - *Proved:* That holds of every round, including one that's restored from any save at all. Hiding
-  takes from a list just the ruled-out words that aren't on the loom, and so never a word of an answer.
+  takes from a list just the ruled-out words that aren't on the loom, and so never a word of an
+  answer.
 - *Only tested:* That the page strikes through, hides and counts the words that the round says, and
   where the focus goes.
 
@@ -154,7 +155,8 @@ wherever they aren't proved.
 - *Only tested:* That the clash that counts is the one that the advice names, and when *Carry over*
   is enabled, which are compared with a plain model. Page tests cover the advice on a dead end,
   Start over, and that each swatch's words are saved with it alone.
-- *Not kept:* Words that one tab ruled out, if another tab changes that swatch later from its own loom.
+- *Not kept:* Words that one tab ruled out, if another tab changes that swatch later from its own
+  loom.
 
 **A swatch comes back exactly as it was left, and nothing that's done on one changes another.**
 
