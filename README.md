@@ -19,13 +19,19 @@ Chromium, and not with a real phone's keyboard.
   words. Solid squares carry letters from one word to the other, where they show faintly, and *Carry
   over* searches for them. *Weave it* makes the cloth, and says whether you've won. There are 50
   numbered swatches in each of four sizes.
-- **Ruling out.** Two moves rule words out, and hints, typing and weaving never do.
+- **Ruling out.** Three moves rule words out, and hints and typing never do.
   - *A clash.* Picking a word whose own letters clash rules out every listed word of that side that
     breaks the same sentence, such as "down letters 2 and 3 must be the same". Only the word's first
     clash counts. Putting a word back neither rules out nor undoes anything. A word that's typed in
     full can't be put back, so pressing it in its list picks it.
   - *A dead end.* *Carry over* from a whole listed word that no listed word can partner rules out
     that one word, and changes no letters. It's disabled once the word is ruled out.
+  - *A wrong weaving.* When the verdict is "A fine cloth, but not this one.", each of the two words
+    is ruled out, whether it was picked or typed, unless it isn't listed or is a word of an answer.
+    So on Ribbon No. 1, BRIDE × DOOR rules out just DOOR, since BRIDE wins with BEER, and
+    BRIDE × PEEL rules out neither. A clash in a woven word takes no other word with it, and the
+    letters, picks and searches stay as they were. Other verdicts rule nothing out, and nor does the
+    free loom, or a cloth's being in the chest.
 - **A ruled-out word** is struck through, and can still be picked and woven. Its list's tally says
   how many are left, and the list says so if none is. While the word is on the loom, the advice calls
   it a dead end, unless there's a verdict or a clash to give. If both words are, it names the one
@@ -49,9 +55,10 @@ Chromium, and not with a real phone's keyboard.
 - **Each swatch** opens as it was last left, solved or not: its letters, its ★ letters, its
   ruled-out words, any picked word and the search behind it. Opening one weaves nothing and shows no
   verdict. Each tab has its own loom, and if two change one swatch, it next opens as the later change
-  left it, with just that tab's ruled-out words. A swatch whose save can't be read, or breaks the
-  game's rules, opens fresh. It breaks them to rule out a word of an answer, or one that isn't in
-  that side's list. A save from before words could be ruled out opens with none.
+  left it, with just that tab's ruled-out words. A weaving is a change only if it rules out a new
+  word. A swatch whose save can't be read, or breaks the game's rules, opens fresh. It breaks them to
+  rule out a word of an answer, or one that isn't in that side's list. A save from before words could
+  be ruled out opens with none.
 - **The switch** that hides ruled-out words is off at first, and is the same for every swatch and tab.
 - **The last swatch that you chose** opens on your next visit. A link names only a swatch, and
   opening one doesn't count as choosing.
