@@ -101,4 +101,5 @@ pub fn weave() {
   solved = if verdict == :wins { some(@swatch) } else { none }
   if solved is some(won) { @wins.add(won.key()) }
   kept.add(pair, solved: solved)
+  make_move(it => it.rule_out_woven(vocabulary.listed))
 }

@@ -334,6 +334,33 @@ pub fn Round.carry_to(edit self, side: Side, listed: [Word]) {
   for position, letter in search { @line_to_change(side).write(position, letter) }
 }
 
+// A wrong pair may hold a word of an answer. That word didn't fail, so only dead ends go.
+pub fn Round.rule_out_woven(edit self, listed: [Word]) {
+  // If the loom's pair doesn't make the pattern, each of its words that's listed and is in no
+  // answer is ruled out. No other word is.
+  spec is_wrong = old @attempt() is some(woven)
+    and not reproduces(woven.across, woven.down, (old @puzzle).pattern)
+  claim every side: Side {
+    every word: Word {
+      @ruled_out.has(side, word)
+        == ((old @ruled_out).has(side, word)
+          or (is_wrong
+            and @line(side).spells(word)
+            and listed.has(word)
+            and every answer in @puzzle.answers { answer.word(side) != word }))
+    }
+  }
+
+  // The player loses no letter, pick, search or star.
+  claim identical(self, Round { ..old self, ruled_out: @ruled_out })
+
+  pair = @attempt() else return
+  if @puzzle.pattern.judge(pair, listed) != :different { return }
+  for side in Side.all {
+    if @dead_end(side, listed) is some(word) { @ruled_out.words(side).add(word) }
+  }
+}
+
 // Both stripes have letters, and at some crossing no letter of the other word could suit them both.
 pub spec fn Round.contradict(self, one: Stripe, other: Stripe) -> Bool {
   one.side == other.side

@@ -1,5 +1,8 @@
 import test_tabs { BrowserTab, css }
-import ./playing { both_words, chest_of, listed_down, open_game, pick, tallies, type_word, verdict }
+import ./playing {
+  both_words, chest_of, listed_down, open_game, pick, tallies, type_word, verdict, weave,
+  weave_freely,
+}
 
 with test_tabs
 
@@ -42,12 +45,11 @@ test "only a word's first clash counts, and another word's adds to it" {
   expect tallies(tab)[0] == "17 of 303, 12 left"
 }
 
-test "typing, weaving and hints rule nothing out, but pressing a typed word picks it" {
+test "typing and hints rule nothing out, but pressing a typed word picks it" {
   set_time_limit(120s)
   tab = open_game()
   type_word(tab, "Across", "abbey")
   type_word(tab, "Down", "bear")
-  tab.click("Weave it")
   expect tallies(tab) == ["1 of 276", "1 of 288"]
   for button in ["Hint", "Clear across"] { tab.click(button) }
   expect tallies(tab) == ["27 of 276", "1 of 288"]
@@ -123,6 +125,143 @@ test "the advice gives a clash before a dead end, and a dead end across before o
     == "ACORN is a dead end: no listed word down meets it at just the solid squares."
   pick(tab, "BEAR")
   expect verdict(tab) == "The solid squares say that down letters 2 and 3 must be the same."
+}
+
+const wrong = "A fine cloth, but not this one."
+
+test "a wrong weaving rules out both its words, which stay picked, and its cloth is kept" {
+  set_time_limit(120s)
+  tab = open_game()
+  for word in ["ACORN", "DOOR"] { pick(tab, word) }
+  expect struck(tab) == ""
+  tab.click("Weave it")
+  expect verdict(tab) == "{wrong} 4 squares should be solid, and 3 squares should be speckled."
+  expect struck(tab) == "ACORN DOOR"
+  expect tab.texts(css(".words [aria-pressed=true]")) == ["ACORN", "DOOR"]
+  expect tallies(tab) == ["276 of 276, 275 left", "13 of 288, 12 left"]
+  expect tab.is_disabled(to_across) and tab.is_disabled(to_down)
+  expect tab.name_of(css(".hanging")) == "The tartan of ACORN × DOOR"
+  expect chest_of(tab) == ["ACORN × DOOR"]
+  tab.reload()
+  expect tallies(tab) == ["276 of 276, 275 left", "13 of 288, 12 left"]
+  expect verdict(tab)
+    == "ACORN is a dead end: no listed word down meets it at just the solid squares."
+}
+
+test "typed words that are woven by Enter go too, and their clashes take no others" {
+  set_time_limit(120s)
+  tab = open_game()
+  type_word(tab, "Across", "abbey")
+  type_word(tab, "Down", "bear")
+  tab.press("enter")
+  expect verdict(tab) == "{wrong} 4 squares should be solid, and 4 squares should be speckled."
+  expect tallies(tab) == ["1 of 276, 0 left", "1 of 288, 0 left"]
+  for button in ["Clear across", "Clear down"] { tab.click(button) }
+  expect tallies(tab) == ["276 of 276, 275 left", "13 of 288, 12 left"]
+  expect struck(tab) == "ABBEY BEAR"
+}
+
+test "a woven word that isn't listed is passed over, and its partner isn't" {
+  set_time_limit(120s)
+  tab = open_game()
+  type_word(tab, "Across", "zzzzz")
+  for button in ["MOOR", "Weave it"] { tab.click(button) }
+  expect verdict(tab) == "{wrong} 4 squares should be solid."
+  for _ in 0..2 {
+    expect both_words(tab) == "ZZZZZ MOOR" and struck(tab) == "MOOR"
+    expect tallies(tab) == ["0 of 276", "13 of 288, 12 left"]
+    tab.reload()
+  }
+}
+
+test "a wrong weaving spares a word of any answer, which can then win" {
+  set_time_limit(120s)
+  tab = open_game()
+  weave(tab, "BRIDE", "DOOR")
+  expect struck(tab) == "DOOR" and tab.is_enabled(to_down)
+  weave(tab, "ACORN", "BEER")
+  expect struck(tab) == "ACORN DOOR"
+
+  // Each of these words is from a different answer.
+  for button in ["PLUME", "Weave it"] { tab.click(button) }
+  expect verdict(tab).starts_with(wrong)
+  tab.reload()
+  expect both_words(tab) == "PLUME BEER" and struck(tab) == "ACORN DOOR"
+  for button in ["BRIDE", "Weave it"] { tab.click(button) }
+  expect verdict(tab) == "A perfect match! BRIDE × BEER weaves this swatch."
+  expect struck(tab) == "ACORN DOOR"
+}
+
+test "a pair that fits rules nothing out, and nor does the free loom or a cloth in the chest" {
+  set_time_limit(120s)
+  tab = open_game()
+  type_word(tab, "Across", "drxyo")
+  for button in ["DOOR", "Weave it"] { tab.click(button) }
+  expect verdict(tab) == "The pattern fits, but DRXYO isn’t in the lists."
+  expect tallies(tab)[1] == "13 of 288"
+  weave_freely(tab, "acorn", "door")
+  for button in ["Puzzle", "Clear across", "ACORN"] { tab.click(button) }
+  expect struck(tab) == ""
+
+  // The pair is now on both looms, and in the chest.
+  weave_freely(tab, "acorn", "door")
+  tab.reload()
+  expect both_words(tab) == "ACORN DOOR" and struck(tab) == ""
+  tab.click("Weave it")
+  expect struck(tab) == "ACORN DOOR"
+}
+
+test "a woven word is hidden once it leaves the loom, and weaving it again changes nothing" {
+  set_time_limit(120s)
+  tab = open_game("/?size=ribbon&swatch=14")
+  tab.click("Hide ruled-out words")
+  weave(tab, "ACORN", "BOOK")
+  expect tallies(tab)[1] == "23 of 288, 22 left" and listed_down(tab).contains("BOOK")
+  pick(tab, "HOOK")
+  expect not listed_down(tab).contains("BOOK")
+  for _ in 0..2 {
+    tab.click("Weave it")
+    expect tallies(tab) == ["276 of 276, 275 left", "23 of 288, 21 left"]
+  }
+
+  expect chest_of(tab) == ["ACORN × HOOK", "ACORN × BOOK"]
+}
+
+test "woven words are ruled out on just their swatch, until Start over, which leaves the cloth" {
+  set_time_limit(120s)
+  tab = open_game()
+  weave(tab, "ACORN", "DOOR")
+  tab.type("Swatch", "No. 14")
+  expect tallies(tab)[0] == "276 of 276"
+  tab.type("Swatch", "No. 1")
+  expect tallies(tab)[0] == "276 of 276, 275 left"
+  tab.click("Start over")
+  tab.reload()
+  expect tallies(tab) == ["276 of 276", "13 of 288"] and chest_of(tab) == ["ACORN × DOOR"]
+}
+
+test "a weaving replaces another tab's change only if it rules out a new word" {
+  set_time_limit(120s)
+  one = open_game()
+  for word in ["ACORN", "DOOR"] { pick(one, word) }
+  other = open_game()
+  pick(other, "BEAR")
+  one.click("Weave it")
+  other.reload()
+  expect both_words(other) == "ACORN DOOR" and struck(other) == "ACORN DOOR"
+  pick(other, "MOOR")
+  one.click("Weave it")
+  one.reload()
+  expect both_words(one) == "ACORN MOOR"
+}
+
+test "a wrong weaving is judged, kept and struck through when nothing can be saved" {
+  set_time_limit(120s)
+  tab = open_game()
+  tab.set_storage_full(true)
+  weave(tab, "ACORN", "DOOR")
+  expect verdict(tab).starts_with(wrong) and struck(tab) == "ACORN DOOR"
+  expect chest_of(tab) == ["ACORN × DOOR"]
 }
 
 test "ruled-out words come back with their own swatch, until Start over" {
