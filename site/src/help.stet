@@ -45,6 +45,7 @@ pub view Help() {
           <b>"Rule words out. "</b>
           "Pick a word whose own letters clash, and every word with that fault is struck through. "
           "So is a word that no other fits, when you carry over from it. "
+          "A wrong weaving rules out its words too, unless they’re part of an answer. "
           "The switch below the lists hides them, and Start over brings them back."
         </li>
         <li>
