@@ -16,12 +16,24 @@ fn stripes_of(rows: [Text], side: Side) -> List<Text> {
   List.filled_by(rows[0].size, x => rows.map(row => "{Char(row[x])}").join(""))
 }
 
+fn meets(word: Str, other: Str, stripes: [Text]) -> Bool {
+  other.size == stripes[0].size and every i, stripe in stripes {
+    every j in 0..other.size { (stripe[j] == '#') == (word[i] == other[j]) }
+  }
+}
+
 fn has_partner(word: Str, stripes: [Text]) -> Bool {
-  spellings.any(other => {
-    other.size == stripes[0].size and every i, stripe in stripes {
-      every j in 0..other.size { (stripe[j] == '#') == (word[i] == other[j]) }
-    }
-  })
+  spellings.any(other => meets(word, other, stripes))
+}
+
+fn words_woven_in_vain(across: Str, down: Str, rows: [Text]) -> List<Text> {
+  if across.has('_') or down.has('_') or meets(down, across, rows) { return [] }
+  var failed = List<Text>()
+  for (side, word) in [(Side.across, across), (Side.down, down)] {
+    if spellings.has(word) and not has_partner(word, stripes_of(rows, side)) { failed.push(word) }
+  }
+
+  failed
 }
 
 // The model reads the sentence that the advice gives when the word is alone on the loom.
@@ -45,7 +57,15 @@ fn letters_on(round: Round, side: Side) -> Text {
   round.line(side).letters.map(letter => letter?.name else "_").join("")
 }
 
-type Move = write(u8, Letter?) | pick(u16) | pick_again | pick_answer(u8) | clear | carry | hint
+type Move =
+  | write(u8, Letter?)
+  | pick(u16)
+  | pick_again
+  | pick_answer(u8)
+  | clear
+  | carry
+  | hint
+  | weave
 
 test "on any swatch, moves rule out just what the model does, and that outlasts a save" (
   swatch: Swatch,
@@ -69,6 +89,11 @@ test "on any swatch, moves rule out just what the model does, and that outlasts 
       }
       :clear => round.clear(side)
       :hint => round.take_hint()
+      :weave => {
+        (across, down) = (letters_on(round, :across), letters_on(round, :down))
+        model.extend(words_woven_in_vain(across, down, sketch(fresh.puzzle.pattern)))
+        round.rule_out_woven(listed)
+      }
       :carry => {
         to = if side == :across { Side.down } else { Side.across }
         is_dead_end = spellings.has(was) and not has_partner(was, stripes)
@@ -100,6 +125,36 @@ test "on any swatch, moves rule out just what the model does, and that outlasts 
 
   saved = json.decode<SavedRound>(json.encode(round.saved()))
   expect Round.restore(fresh.puzzle, saved, listed) == round
+}
+
+// Random moves seldom fill the loom, and so seldom weave. This fills it with words of every kind.
+test "on any swatch, a weaving rules out just what the model does" (swatch: Swatch, at: u16) {
+  set_time_limit(180s)
+  fresh = Round(swatch.puzzle())
+  for across in words_to_weave(fresh, :across, at) {
+    for down in words_to_weave(fresh, :down, at) {
+      var round = copy fresh
+      for (side, word) in [(Side.across, across), (Side.down, down)] {
+        for i, stripe in round.stripes(side) {
+          round.write(stripe, Letter.from_name("{Char(word[i])}"))
+        }
+      }
+
+      round.rule_out_woven(listed)
+      noted = round.ruled_out.across.keys() + round.ruled_out.down.keys()
+      expect noted.map(word => spell(word))
+        == words_woven_in_vain(across, down, sketch(fresh.puzzle.pattern))
+      expect Round.restore(fresh.puzzle, round.saved(), listed) == round
+    }
+  }
+}
+
+// Any listed word, an unlisted one, and those of two answers.
+fn words_to_weave(fresh: Round, side: Side, at: u16) -> List<Text> {
+  length = fresh.puzzle.pattern.length(side)
+  in_list = spellings.filter(word => word.size == length)
+  winners = fresh.puzzle.answers[..2].map(pair => spell(pair.word(side)))
+  winners + [in_list[at % in_list.size], "z".repeat(length)]
 }
 
 test "trying every listed word leaves just the words of the answers" (swatch: Swatch) {

@@ -83,7 +83,7 @@ test "a word clashes if it repeats letters in the wrong places" {
     == expected
 }
 
-type Move = write(Side, u8, Letter?) | pick(Side, u8) | clear(Side) | carry(Side) | hint
+type Move = write(Side, u8, Letter?) | pick(Side, u8) | clear(Side) | carry(Side) | hint | weave
 
 fn round_after(moves: [Move]) -> Round {
   var round = sample_round()
@@ -98,6 +98,7 @@ fn round_after(moves: [Move]) -> Round {
       :clear(side) => round.clear(side)
       :carry(side) => round.carry_to(side, few_words())
       :hint => round.take_hint()
+      :weave => round.rule_out_woven(few_words())
     }
   }
 
