@@ -165,6 +165,14 @@ wherever they aren't proved.
 - *Not kept:* Words that one tab ruled out, if another tab changes that swatch later from its own
   loom.
 
+**Weaving rules out no word but those on the loom, and only on the swatch that's open.**
+
+- *Proved:* If the pair on the loom doesn't make the pattern, the weaving's move rules out just those
+  of its words that are listed and in no answer. If the pair makes it, or has a blank, the move rules
+  out nothing. It changes no letter, pick, search or ★.
+- *Only tested:* That *Weave it* and Enter make that move on the open swatch, and that the free loom
+  and the chest don't. So is that the attempt still gets its verdict, and its cloth is hung and kept.
+
 **A swatch comes back exactly as it was left, and nothing that's done on one changes another.**
 
 - *Proved:* A round whose words were typed, or picked from their lists, and whose ruled-out words are
