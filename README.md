@@ -86,9 +86,12 @@ Chromium, and not with a real phone's keyboard.
 
 ## The rules that it keeps
 
-The proofs cover the rules, for calls that return. They stop at the page: what it passes to the
-rules, paints, says and saves is only tested. Indexes and `require` lines are checked at run time
-wherever they aren't proved.
+The proofs cover the game's rules, and stop at the page. How it turns keys and clicks into moves, and
+what it paints, says and saves, is only tested. Nor is it proved that a move always finishes: one
+that fails a check at run time is stopped.
+
+Several rules share one gap. If two tabs change the same swatch, the later change replaces all the
+letters, hints and ruled-out words that the other tab saved there.
 
 **A square is solid exactly when its two letters are the same.**
 
@@ -102,19 +105,20 @@ wherever they aren't proved.
 **Any listed pair that reproduces the pattern wins, and nothing else does.**
 
 - *Proved:* That holds of the function that judges an attempt, and an attempt is just the letters on
-  the loom. So a pair wins even without the revealed letter, which can be typed over. The solved
-  swatches are just those in the list of wins that the page has read.
+  the loom. So a pair wins even without the revealed letter, which can be typed over. A swatch
+  counts as solved just if it's among the saved wins that the page has read.
 - *Only tested:* That the page passes the judge the right words and shows its verdict. After every
   event in a page test, the verdict is compared with the swatch's answers.
 
 **Few pairs make each swatch, and the revealed letter narrows them.**
 
-- *Proved:* A puzzle has the pattern that it was made from. Its answers are all the listed pairs that
-  fit, and there are at most six. Its letter is true of at least one and false of at least one, and
-  no other letter on offer would leave fewer. `Puzzle.of` checks the number of answers and the
-  narrowing on every call, and refuses a pattern only if that check fails. A round starts with just
-  the one letter on the loom.
-- *Only tested:* Picking the swatches. Each of the 200 numbers gives a puzzle, a different one, and
+- *Proved:* A swatch's answers are all the listed pairs that make its pattern. A fresh swatch has
+  just the revealed letter on the loom. Of the letters that were considered, none would leave fewer
+  answers.
+- *Checked on every call:* There are at most six answers, and the revealed letter is true of at least
+  one and false of at least one. It's proved that `Puzzle.of` refuses a pattern just if that fails.
+- *Only tested:* Picking the swatches. That considers the letters of just one answer, so another
+  answer's letter may narrow them more. Each of the 200 numbers gives a puzzle, a different one, and
   the same one as when they were first dealt. Their answers are compared with a separate, plain
   search, which also shows that none is counted twice.
 
@@ -126,9 +130,8 @@ wherever they aren't proved.
   crossing of one saved picture, apart from a strip round its label, and at scattered crossings of
   the hanging cloth and the chest's samples. It's also only tested that each attempt reaches the
   chest, has a star only if it won, and outlasts a reload.
-- *Proved of a saved picture:* Before it's offered, the code that paints its label has been given
-  the pair's two words, across first. The painting is only tested: one label is read back from its
-  file, by the shapes of its words.
+- *Proved of a saved picture:* The text that's handed to its label is the pair's two words, across
+  first. Painting it is only tested, by reading one label back from its file.
 - *Not checked:* The rod, shuttle and fringe.
 
 **The game's help never leads away from a win.**
@@ -141,29 +144,29 @@ wherever they aren't proved.
 - *Proved of hints:* If the loom could become an answer, it still can after a hint, and has lost no
   letter. Until an answer is on the loom, each hint puts in a letter of one that wasn't there. The ★
   letters are all true of one answer.
+- *Not covered:* Help may lead away from a winning word when other letters on the loom don't go with
+  it, even just the ★. On Ribbon No. 1, PLUME wins with PEEL. But pick PLUME while the ★ R is on the
+  loom, and a hint takes PLUME off, or *Carry over* gives PEER.
 - *Only tested:* That enough hints reach a win, which answer is nearest, when a letter is carried,
   the *Carry over* button, and the advice's words and numbers. So are typing, which swatch comes
   next, and links.
 
 **A word that's in any answer of a swatch is never ruled out there, whatever is done or was saved.**
 
-- *Proved:* That holds of every round, including one that's restored from any save at all. Hiding
-  takes from a list just the ruled-out words that aren't on the loom, and so never a word of an
-  answer.
-- *Only tested:* That the page strikes through, hides and counts the words that the round says, and
-  where the focus goes.
+- *Proved:* That holds after any moves, and after opening any save at all. Hiding takes from a list
+  just the ruled-out words that aren't on the loom, and so never a word of an answer.
+- *Only tested:* That the page strikes through, hides and counts the right words, and where the focus
+  goes.
 
 **A word stays ruled out until Start over, and only on its own swatch.**
 
-- *Proved:* No move brings a ruled-out word back, and a new round has none. A pick that clashes rules
-  out just the listed words of its side with the same fault. Carrying from a whole listed word that
-  no listed word can partner rules out just that word, and changes no letters. Other picks and
+- *Proved:* No move brings a ruled-out word back, and a fresh swatch has none. A pick that clashes
+  rules out just the listed words of its side with the same fault. Carrying from a whole listed word
+  that no listed word can partner rules out just that word, and changes no letters. Other picks and
   carries rule nothing out, and nor do typing, Clear and hints.
 - *Only tested:* That the clash that counts is the one that the advice names, and when *Carry over*
   is enabled, which are compared with a plain model. Page tests cover the advice on a dead end,
   Start over, and that each swatch's words are saved with it alone.
-- *Not kept:* Words that one tab ruled out, if another tab changes that swatch later from its own
-  loom.
 
 **Weaving rules out no word but those on the loom, and only on the swatch that's open.**
 
@@ -175,30 +178,33 @@ wherever they aren't proved.
 
 **A swatch comes back exactly as it was left, and nothing that's done on one changes another.**
 
-- *Proved:* A round whose words were typed, or picked from their lists, and whose ruled-out words are
-  from those lists, is restored unchanged from what's saved of it.
-- *Only tested:* That play makes only such rounds, that they survive being written as text, and that
-  the page saves every move under its own swatch and reads it back by every way of opening one.
+- *Proved:* Restoring a swatch from an undamaged save gives back its letters, ★s, picks, searches and
+  ruled-out words, provided that the picked and ruled-out words came from its lists.
+- *Only tested:* That those words always do, and that the page writes every move to its save and
+  reads it back, however the swatch is opened. That one swatch never changes another is also only
+  tested, and the keyboard's undo and redo break it (see REVIEWS.md).
 
 **Whatever was saved, a swatch's ★ letters are all true of one of its answers.**
 
-- *Proved:* That holds of every round, including one that's restored from any save at all. Its ★
-  letters also include the revealed one.
-- *Only tested:* That the page restores it with the right puzzle, and opens a refused one fresh.
+- *Proved:* That holds after any moves, and after opening any save at all. The ★ letters also include
+  the revealed one.
+- *Only tested:* That the page checks a save against the right swatch, and opens the swatch fresh if
+  the save is refused.
 
 **A cloth leaves the chest only when it's removed, a win is never forgotten, and damage to one saved
 thing costs no other.**
 
-- *Proved:* Given the weavings that were read, the chest has each of their pairs once, and no other,
-  in order of last weaving. A cloth has a star just if one of its weavings had. The records that are
-  picked to replace or erase for a pair are all of that pair's, and no other's.
+- *Proved:* Of the saved weavings that the page has read, the chest has each pair once, and no other,
+  in order of last weaving. A cloth has a star just if one of its weavings had. The search for a
+  cloth's saved records, to erase or replace them, finds all of them and no other cloth's.
 - *Proved of a cloth that's just been woven:* It goes to the top of the chest that the tab has read,
   whatever the device's clock says. That leaves out a chest with a cloth that's dated at the very
   last time that Stet can hold, in the year 20237, since no time is later.
-- *Only tested:* Saving and reading, removal and Undo, which are compared with a plain model, and
-  that the page works out a new cloth's time from the chest that it shows. Old saves are tested with
-  each character of a cloth, a win or the last choice damaged in turn. Scripts have two real tabs
-  weave in the same instant, and kill the browser.
+- *Only tested:* The rule itself: that cloths and wins are saved and read back, and that damage to
+  one costs no other. Old saves are tested with each character of a cloth, a win or the last choice
+  damaged in turn. Scripts have two real tabs weave in the same instant, and kill the browser.
+  Removal and Undo are compared with a plain model. It's also only tested that the page works out a
+  new cloth's time from the chest that it shows.
 - *Not noticed:* Damage that leaves something valid, such as one letter turned into another.
 
 ## The code
