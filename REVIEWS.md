@@ -53,3 +53,67 @@ It was all done on the built site, in Chromium 156.
 - **Pictures** of the page at 320 px and on a desktop, and a saved one of two 12-letter words.
 
 Not tried: other browsers, a real phone, a screen reader, or killing the browser.
+
+## 2027-01-08, a second look, of 9b93466
+
+Two small bugs were found, and the first loses a swatch's notes. Neither costs a cloth or a win. The
+code is the same as in the review above, so its bug and its questions still stand.
+
+### Bug: Back shows a swatch as it used to be, and the next move wipes out its hints and ruled-out words
+
+This takes just one tab, in Chromium with nothing saved.
+
+1. Open the game, which shows Ribbon No. 1.
+2. In the same tab, go to `?size=ribbon&swatch=1`, as from a bookmark or a pasted link.
+3. Pick BEAR and press Hint. The loom has `B____` × BEAR, with a ★ on the B, and Down says
+   "13 of 288, 4 left".
+4. Press the browser's Back button.
+5. Pick DOOR, and reload.
+
+- *Right:* After step 4, the swatch is as step 3 left it. After step 5, it still has the ★ B and
+  "4 left". README.md says that a swatch comes back exactly as it was left, and that a word stays
+  ruled out until Start over. The exception that it makes is for two tabs.
+- *Seen:* After step 4, the swatch looks fresh: `_____` × `___R`, with "13 of 288". After step 5, the
+  hint and the nine ruled-out words are gone for good, with no warning.
+
+Typing a letter does the same as the pick, and Forward does the same as Back. A reload straight after
+step 4 brings everything back. It doesn't happen with the browser's back/forward cache turned off.
+
+### Bug: the swatch and the cloth stay blank after the browser's graphics are reset
+
+Open Ribbon No. 1 with canvases drawn by the GPU, and let the cloth finish. Then restart the browser's
+GPU process. This was forced with DevTools' `Browser.crashGpuProcess`, on a software GPU
+(`--enable-gpu --use-angle=swiftshader --enable-unsafe-swiftshader --enable-gpu-rasterization
+--ignore-gpu-blocklist`). How often a player would meet it isn't known.
+
+- *Right:* The swatch and the cloth are shown again once the browser has recovered, since the pattern
+  is the whole puzzle.
+- *Seen:* The browser recovers, but both are still blank 15 seconds later, under "Which two words
+  weave this swatch?". A move brings back the swatch, but not the cloth. Going to the chest and back
+  brings back both.
+
+### For the owner to decide
+
+- **Should the last chosen swatch and the switch outlast a killed browser?** Choose Scarf, turn on
+  *Hide ruled-out words*, and kill the browser two seconds later. It next opens Ribbon No. 1, with the
+  switch off, though the Scarf's letters and hints are safe. After 15 seconds, both are kept.
+  README.md promises only that cloths and wins outlast a kill.
+
+### What was tried
+
+It was all done on the built site, in Chromium 156, and kept to what the review above doesn't list.
+
+- **Saving:** killing the browser from 50 ms to 15 s after a move. Weaving a starred cloth again while
+  storage is full, and then freeing space. Clearing the site's data under an open tab. Real saves
+  from a9bd990 and e49824c, with those versions still open in other tabs. Plain HTTP, on a name that
+  isn't localhost. No stored cloth or win was lost, and a save that failed said so.
+- **The chest:** seven removals, all undone, and saving a picture while the cloth is being replaced.
+  If another tab removes the cloth that's open and then undoes that, the dialog closes and opens
+  again by itself, which does no harm.
+- **Keys and text:** the picker and buttons by keyboard, held keys, composing a letter at a time, and
+  853 Latin letters on the free loom. The time to change swatch was at most 58 ms, in all four sizes.
+- **Pictures** of a phone on its side, windows just above the two widths where the layout changes,
+  dark mode and forced colors. The accessibility tree was read too.
+- **README.md's three limits** are no worse than it says.
+
+Not tried: other browsers, a real phone or GPU, or a screen reader.
