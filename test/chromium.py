@@ -93,6 +93,15 @@ def button(label):
     return f"[...document.querySelectorAll('button:enabled')].find(it => {is_it})"
 
 
+# Each side's letters, with _ for an empty box and * after a starred one, and then the tallies.
+LOOM = """{
+    const all = (selector, within = document) => [...within.querySelectorAll(selector)]
+    const letter = it => (it.value || '_') + (it.closest('.revealed') ? '*' : '')
+    all('.boxes').map(side => all('input', side).map(letter).join(''))
+        .concat(all('.tally').map(it => it.textContent))
+}"""
+
+
 class Tab:
     def __init__(self, browser, session):
         self.browser, self.session = browser, session
@@ -104,6 +113,15 @@ class Tab:
 
     def run(self, code):
         return self.browser.answer_to(self.start(code))["result"].get("value")
+
+    def call(self, method, **params):
+        return self.browser.answer_to(self.browser.send(method, self.session, **params))
+
+    def leave_by(self, code):
+        """Runs code that goes to another page, and waits until that one is showing."""
+        page = self.run("performance.timeOrigin")
+        self.run(code)
+        self.expect(f"performance.timeOrigin != {page}", True)
 
     def expect(self, code, expected):
         found, deadline = None, time.monotonic() + 20
@@ -121,6 +139,9 @@ class Tab:
             texts, expected = f"{texts}.sort()", sorted(expected)
         self.expect(texts, expected)
 
+    def expect_loom(self, *words_and_tallies):
+        self.expect(LOOM, list(words_and_tallies))
+
     def click(self, label):
         self.expect(f"!!{button(label)}", True)
         self.run(f"{button(label)}.click()")
@@ -129,7 +150,7 @@ class Tab:
         field = f"document.querySelector({json.dumps(selector)})"
         self.expect(f"!!{field}", True)
         self.run(f"{field}.focus(); {field}.select()")
-        self.browser.answer_to(self.browser.send("Input.insertText", self.session, text=text))
+        self.call("Input.insertText", text=text)
 
 
 def click_at_once(*presses):

@@ -57,3 +57,16 @@ pub fn tallies(tab: BrowserTab) -> List<Text> { tab.texts(css(".tally")) }
 pub fn verdict(tab: BrowserTab) -> Text { tab.texts(css(".verdict")).join("") }
 
 pub fn listed_down(tab: BrowserTab) -> Text { tab.texts(css("#words-down button")).join(" ") }
+
+// The letters that show a star, across first.
+pub fn stars(tab: BrowserTab) -> Text {
+  var starred = ""
+  for side in ["Across", "Down"] {
+    for i, letter in boxes(tab, side).bytes {
+      is_starred = tab.count(css(".revealed #box-{side.lower_ascii()}-{i}")) == 1
+      if is_starred { starred.push_char(Char(letter)) }
+    }
+  }
+
+  starred
+}
