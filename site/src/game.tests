@@ -1,5 +1,5 @@
 import random
-import test_tabs { BrowserTab, css }
+import test_tabs { BrowserTab, css, open_tab }
 import ./playing { both_words, open_game, type_word }
 
 with test_tabs
@@ -225,4 +225,33 @@ test "whatever is done and however it's left, each swatch opens as it was" {
     expect look_of_loom(tab) == look
     expect tab.is_visible("Two words made this cloth. Yours will hang here.")
   }
+}
+
+// The model of each swatch is a tab in a browser of its own, which makes all that swatch's moves.
+test "in whichever tabs a swatch is played, they all show what one tab alone would" {
+  set_time_limit(240s)
+  seed: u64 = each(5, 6)
+  var rng = random.new(seed), alone = Map<Text, BrowserTab>()
+  tabs = [open_game(), open_game(), open_game()]
+  for (moves, way) in drawn_visits(seed) {
+    for move in moves {
+      tab = tabs[rng.below(tabs.size)]
+      play(tab, move)
+      play(model_of(tab, edit alone), move)
+    }
+
+    go(tabs[rng.below(tabs.size)], way)
+    for tab in tabs {
+      expect look_of_loom(tab) == look_of_loom(model_of(tab, edit alone))
+    }
+  }
+}
+
+fn model_of(tab: BrowserTab, edit alone: Map<Text, BrowserTab>) -> BrowserTab {
+  link = link_to_open_swatch(tab)
+  if alone.get(link) is some(model) { return model }
+  model = open_tab(link, browser: link)
+  model.set_frame_rate(4)
+  alone[link] = model
+  model
 }
