@@ -54,11 +54,13 @@ Chromium, and not with a real phone's keyboard.
 
 - **Each swatch** opens as it was last left, solved or not: its letters, its ★ letters, its
   ruled-out words, any picked word and the search behind it. Opening one weaves nothing and shows no
-  verdict. Each tab has its own loom, and if two change one swatch, it next opens as the later change
-  left it, with just that tab's ruled-out words. A weaving is a change only if it rules out a new
-  word. A swatch whose save can't be read, or breaks the game's rules, opens fresh. It breaks them to
-  rule out a word of an answer, or one that isn't in that side's list. A save from before words could
-  be ruled out opens with none.
+  verdict. A swatch whose save can't be read, or breaks the game's rules, opens fresh. It breaks them
+  to rule out a word of an answer, or one that isn't in that side's list. A save from before words
+  could be ruled out opens with none.
+- **Tabs on the same swatch share its loom.** They show each other's moves within a moment, Start
+  over included, and a move builds on what's shown. So does a page that Back or Forward returns to.
+  Each tab keeps its own choice of swatch, and its own verdict and cloth. If storage is blocked or
+  full, play goes on, but other tabs don't see the moves that couldn't be saved.
 - **The switch** that hides ruled-out words is off at first, and is the same for every swatch and tab.
 - **The last swatch that you chose** opens on your next visit. A link names only a swatch, and
   opening one doesn't count as choosing.
@@ -76,6 +78,7 @@ Chromium, and not with a real phone's keyboard.
 
 ## Limits
 
+- **If two tabs move on one swatch in the same instant,** one of the moves may be lost.
 - **The dyes stay as they are,** so that cloths that people have kept or shared don't change color.
   With red-green blindness, H and K or E and U look almost the same. The swatch has stitches and
   crosses to help, but a finished cloth doesn't.
@@ -90,8 +93,8 @@ The proofs cover the game's rules, and stop at the page. How it turns keys and c
 what it paints, says and saves, is only tested. Nor is it proved that a move always finishes: one
 that fails a check at run time is stopped.
 
-Several rules share one gap. If two tabs change the same swatch, the later change replaces all the
-letters, hints and ruled-out words that the other tab saved there.
+Several rules share one gap. If two tabs move on one swatch in the same instant, the later save
+replaces the other, with any hint or ruled-out word that its move added.
 
 **A square is solid exactly when its two letters are the same.**
 
@@ -181,8 +184,10 @@ letters, hints and ruled-out words that the other tab saved there.
 - *Proved:* Restoring a swatch from an undamaged save gives back its letters, ★s, picks, searches and
   ruled-out words, provided that the picked and ruled-out words came from its lists.
 - *Only tested:* That those words always do, and that the page writes every move to its save and
-  reads it back, however the swatch is opened. That one swatch never changes another is also only
-  tested, and the keyboard's undo and redo break it (see REVIEWS.md).
+  reads it back, however the swatch is opened and in whichever tab. Tabs that take turns are compared
+  with one tab alone, and scripts go Back and Forward, and have two real tabs move at once. That one
+  swatch never changes another is also only tested, and the keyboard's undo and redo break it (see
+  REVIEWS.md).
 
 **Whatever was saved, a swatch's ★ letters are all true of one of its answers.**
 

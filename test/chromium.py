@@ -152,6 +152,16 @@ class Tab:
         self.run(f"{field}.focus(); {field}.select()")
         self.call("Input.insertText", text=text)
 
+    def press(self, *keys):
+        """Sends all the keys at once, without waiting for the page to take each."""
+        sent = [
+            self.browser.send("Input.dispatchKeyEvent", self.session, type=kind, key=key, text=key)
+            for key in keys
+            for kind in ["keyDown", "keyUp"]
+        ]
+        for number in sent:
+            self.browser.answer_to(number)
+
 
 def click_at_once(*presses):
     """Each tab keeps busy until the same millisecond, so it hears nothing from the others."""

@@ -7,7 +7,7 @@ import ./marks { marks }
 import ./old_saves
 import ./pattern { Verdict }
 import ./progress { Progress }
-import ./puzzle { Stripe }
+import ./puzzle { Puzzle, Stripe }
 import ./round { Round, SavedRound }
 import ./sharing
 import ./swatches { Level, Swatch, all_swatches }
@@ -22,7 +22,7 @@ pub live progress = Progress.of(old_saves.wins + all_swatches.filter(it => @wins
 live last_chosen = storage.slot("last_chosen", all_swatches[0])
 
 // Each swatch that's been played, as it was last left in any tab.
-live rounds = storage.records<SavedRound>("rounds")
+live rounds = storage.records<SavedRound>("rounds", on.outside_change: show_saved_round())
 
 pub var swatch = sharing.linked_swatch() else @last_chosen.found else old_saves.last_opened
 pub var round = Round(@swatch.puzzle())
@@ -33,7 +33,7 @@ pub var is_ready = false
 
 task resume {
   await until not @rounds.is_loading and not @wins.is_loading
-  @round = round_as_left(@swatch)
+  show_saved_round()
   @is_ready = true
 }
 
@@ -50,15 +50,19 @@ tested claim if @woven is some(attempt) {
   (attempt.verdict == :wins) == @round.puzzle.answers.has(attempt.pair)
 }
 
-fn round_as_left(chosen: Swatch) -> Round {
-  puzzle = chosen.puzzle()
+// And the loom is as it was last left in any tab, so that the next move builds on that.
+tested claim if @is_ready { @round == round_as_left(@swatch, @round.puzzle) }
+
+fn round_as_left(chosen: Swatch, puzzle: Puzzle) -> Round {
   left = @rounds.all.get(chosen.key()) else return Round(puzzle)
   Round.restore(puzzle, left, vocabulary.listed) else Round(puzzle)
 }
 
+fn show_saved_round() { @round = round_as_left(@swatch, @round.puzzle) }
+
 pub fn open(chosen: Swatch) {
   @swatch = chosen
-  @round = round_as_left(chosen)
+  @round = round_as_left(chosen, chosen.puzzle())
   @woven = none
   @last_chosen.set(chosen)
   router.replace(sharing.swatch_query(chosen))

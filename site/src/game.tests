@@ -70,16 +70,16 @@ test "Start over fits beside the other buttons, from a phone to a desktop" {
   }
 }
 
-test "of two tabs' changes to a swatch the later stands, and looking at it isn't a change" {
+test "two tabs' changes to a swatch add up, and looking at it isn't a change" {
   set_time_limit(120s)
   (one, other, idle) = (open_game(), open_game(), open_game())
   one.click("Hint")
   other.click("DOOR")
-  idle.click("Clear down")
+  idle.click("Clear across")
   idle.click("Skip")
   idle.type("Swatch", "No. 1")
   one.reload()
-  for tab in [one, other, idle] { expect both_words(tab) == "_____ DOOR" }
+  for tab in [one, other, idle] { expect both_words(tab) == "B____ DOOR" }
 }
 
 test "playing a linked swatch doesn't count as choosing it" {

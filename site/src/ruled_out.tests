@@ -240,7 +240,7 @@ test "woven words are ruled out on just their swatch, until Start over, which le
   expect tallies(tab) == ["276 of 276", "13 of 288"] and chest_of(tab) == ["ACORN × DOOR"]
 }
 
-test "a weaving replaces another tab's change only if it rules out a new word" {
+test "a weaving is of what another tab has put on the loom, and adds to what it ruled out" {
   set_time_limit(120s)
   one = open_game()
   for word in ["ACORN", "DOOR"] { pick(one, word) }
@@ -248,11 +248,13 @@ test "a weaving replaces another tab's change only if it rules out a new word" {
   pick(other, "BEAR")
   one.click("Weave it")
   other.reload()
-  expect both_words(other) == "ACORN DOOR" and struck(other) == "ACORN DOOR"
+  expect both_words(other) == "ACORN BEAR"
+  expect struck(other) == "ACORN BEAR BOAR DYER FAIR HOUR PEAR PIER STAR YEAR"
   pick(other, "MOOR")
   one.click("Weave it")
   one.reload()
   expect both_words(one) == "ACORN MOOR"
+  expect struck(one) == "ACORN BEAR BOAR DYER FAIR HOUR MOOR PEAR PIER STAR YEAR"
 }
 
 test "a wrong weaving is judged, kept and struck through when nothing can be saved" {
@@ -280,15 +282,18 @@ test "ruled-out words come back with their own swatch, until Start over" {
   expect tallies(tab)[1] == "13 of 288" and tab.is_disabled("Start over")
 }
 
-test "of two tabs' changes the later stands whole, with just its own ruled-out words" {
+test "the words that two tabs rule out add up" {
   set_time_limit(120s)
   (one, other) = (open_game(), open_game())
   pick(one, "ABBEY")
   pick(other, "BEAR")
-  expect tallies(one) == ["276 of 276, 263 left", "13 of 288"]
-  one.reload()
-  for tab in [one, other] {
-    expect both_words(tab) == "_____ BEAR" and tallies(tab) == ["276 of 276", "13 of 288, 4 left"]
+  for _ in 0..2 {
+    for tab in [one, other] {
+      expect both_words(tab) == "ABBEY BEAR"
+      expect tallies(tab) == ["276 of 276, 263 left", "13 of 288, 4 left"]
+    }
+
+    one.reload()
   }
 }
 
