@@ -2,12 +2,12 @@
 """A page that Back or Forward brings out of the browser's cache shows the swatch as it was left."""
 import os
 import tempfile
+import time
 
-from chromium import Browser, serve
+from chromium import Browser, button, serve
 
-site = serve(os.environ["SITE"])
-with tempfile.TemporaryDirectory(ignore_cleanup_errors=True) as profile, Browser(profile) as browser:
-    tab = browser.open(site)
+
+def take_notes_and_go_back(tab):
     tab.expect_loom("_____", "___R*", "276 of 276", "13 of 288")
     tab.run("window.isCached = true")
     tab.leave_by("location = '?size=ribbon&swatch=1'")
@@ -15,12 +15,30 @@ with tempfile.TemporaryDirectory(ignore_cleanup_errors=True) as profile, Browser
         tab.click(label)
     tab.expect_loom("B*____", "BEAR*", "27 of 276", "13 of 288, 4 left")
     tab.run("window.isCached = true")
-
     tab.leave_by("history.back()")
     tab.expect("window.isCached", True)
+
+
+site = serve(os.environ["SITE"])
+with tempfile.TemporaryDirectory(ignore_cleanup_errors=True) as profile, Browser(profile) as browser:
+    tab = browser.open(site)
+    take_notes_and_go_back(tab)
     tab.expect_loom("B*____", "BEAR*", "27 of 276", "13 of 288, 4 left")
     tab.click("DOOR")
     for way in ["location.reload()", "history.forward()"]:
         tab.leave_by(way)
         tab.expect_loom("B*____", "DOOR*", "27 of 276", "13 of 288, 4 left")
     tab.expect("window.isCached", True)
+
+    # A page that has missed nothing takes moves again too.
+    time.sleep(1)
+    tab.click("Start over")
+
+    # Here DOOR is pressed as the page comes back, before it has read what was saved meanwhile.
+    tab = browser.open(site)
+    tab.expect_texts(".tally", ["276 of 276", "13 of 288"])
+    tab.run(f"onpagehide = () => onpageshow = () => setTimeout(() => {button('DOOR')}.click())")
+    take_notes_and_go_back(tab)
+    time.sleep(1)
+    tab.leave_by("location.reload()")
+    tab.expect_texts(".tally", ["27 of 276", "13 of 288, 4 left"])
