@@ -58,9 +58,11 @@ Chromium, and not with a real phone's keyboard.
   to rule out a word of an answer, or one that isn't in that side's list. A save from before words
   could be ruled out opens with none.
 - **Tabs on the same swatch share its loom.** They show each other's moves within a moment, Start
-  over included, and a move builds on what's shown. So does a page that Back or Forward returns to.
-  Each tab keeps its own choice of swatch, and its own verdict and cloth. If storage is blocked or
-  full, play goes on, but other tabs don't see the moves that couldn't be saved.
+  over included, and a move builds on what's shown. Each tab keeps its own choice of swatch, and its
+  own verdict and cloth. If storage is blocked or full, play goes on, but other tabs don't see the
+  moves that couldn't be saved.
+- **Back and Forward** show the swatch as it was last left. The page takes no move in the moment
+  that it needs to read that.
 - **The switch** that hides ruled-out words is off at first, and is the same for every swatch and tab.
 - **The last swatch that you chose** opens on your next visit. A link names only a swatch, and
   opening one doesn't count as choosing.

@@ -31,8 +31,10 @@ with tempfile.TemporaryDirectory(ignore_cleanup_errors=True) as profile, Browser
     tab.expect("window.isCached", True)
 
     # A page that has missed nothing takes moves again too.
+    tab.leave_by("history.back()")
     time.sleep(1)
     tab.click("Start over")
+    tab.expect_loom("_____", "___R*", "276 of 276", "13 of 288")
 
     # Here DOOR is pressed as the page comes back, before it has read what was saved meanwhile.
     tab = browser.open(site)

@@ -1,4 +1,5 @@
 // The state of the puzzle that's being played.
+import json
 import router
 import storage
 import ./kept
@@ -22,7 +23,7 @@ pub live progress = Progress.of(old_saves.wins + all_swatches.filter(it => @wins
 live last_chosen = storage.slot("last_chosen", all_swatches[0])
 
 // Each swatch that's been played, as it was last left in any tab.
-live rounds = storage.records<SavedRound>("rounds", on.outside_change: show_saved_round())
+live rounds = storage.records<SavedRound>("rounds", on.outside_change: catch_up())
 
 pub var swatch = sharing.linked_swatch() else @last_chosen.found else old_saves.last_opened
 pub var round = Round(@swatch.puzzle())
@@ -33,8 +34,28 @@ pub var is_ready = false
 
 task resume {
   await until not @rounds.is_loading and not @wins.is_loading
-  show_saved_round()
+  catch_up()
   @is_ready = true
+}
+
+// A page hears of no saves while it's in the browser's back/forward cache, and takes a moment to
+// read them when it comes out. It takes no move until then, since that would replace them.
+var may_be_behind = false
+
+task come_back {
+  loop {
+    await Window.wait_for(["pagehide"])
+    @may_be_behind = true
+    await Window.wait_for(["pageshow"])
+    on_disk = await read_saved_round(@swatch)
+    if not @rounds.is_saved or on_disk == @rounds.all.get(@swatch.key()) { catch_up() }
+  }
+}
+
+// `rounds` doesn't say when it has read again and found nothing new, so this asks for its file.
+fn read_saved_round(chosen: Swatch) -> SavedRound? {
+  :found(file) = await Storage.get_file("rounds/{chosen.key()}") else return none
+  json.try_decode<SavedRound>(try await Files.read_text(file))
 }
 
 // The last attempt that was woven for this swatch.
@@ -58,7 +79,10 @@ fn round_as_left(chosen: Swatch, puzzle: Puzzle) -> Round {
   Round.restore(puzzle, left, vocabulary.listed) else Round(puzzle)
 }
 
-fn show_saved_round() { @round = round_as_left(@swatch, @round.puzzle) }
+fn catch_up() {
+  @round = round_as_left(@swatch, @round.puzzle)
+  @may_be_behind = false
+}
 
 pub fn open(chosen: Swatch) {
   @swatch = chosen
@@ -76,6 +100,7 @@ pub fn open_next() { open(@progress.after(@swatch)) }
 
 // A move that changes nothing isn't saved, so it can't undo another tab's.
 fn make_move(move: fn(edit Round)) {
+  if @may_be_behind { return }
   var moved = @round
   move(edit moved)
   if moved == @round { return }
