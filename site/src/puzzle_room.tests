@@ -1,5 +1,5 @@
 import test_tabs { BrowserTab, css }
-import ./playing { boxes, open_game, type_word, verdict, weave }
+import ./playing { both_words, boxes, open_game, stars, tallies, type_word, verdict, weave }
 
 with test_tabs
 
@@ -139,6 +139,49 @@ test "a hint finishes an answer that lacks the revealed letter, and Clear still 
   expect (boxes(tab, "Across"), boxes(tab, "Down")) == ("PLUME", "PEEL")
   tab.click("Clear down")
   expect boxes(tab, "Down") == "___R"
+}
+
+test "hints keep a winning word, and take off a star that its partner lacks until Clear" {
+  set_time_limit(120s)
+  tab = open_game()
+  for button in ["PLUME", "Hint"] { tab.click(button) }
+  expect both_words(tab) == "PLUME P___" and stars(tab) == "" and tallies(tab)[1] == "15 of 288"
+  for button in ["Hint", "Hint", "Hint", "Weave it"] { tab.click(button) }
+  expect verdict(tab) == "A perfect match! PLUME × PEEL weaves this swatch."
+  tab.click("Clear down")
+  expect both_words(tab) == "PLUME ___R" and stars(tab) == "R"
+  for button in ["Start over", "DOOR", "PLUME", "Hint"] { tab.click(button) }
+  expect both_words(tab) == "PLUME P___"
+}
+
+test "Carry over from a winning word takes off the stars that its partner lacks" {
+  set_time_limit(120s)
+  tab = open_game()
+  for button in ["PLUME", "Carry over to the word down"] { tab.click(button) }
+  expect both_words(tab) == "PLUME PEEL" and tallies(tab)[1] == "1 of 288"
+  for button in ["Start over", "Hint"] { tab.click(button) }
+  type_word(tab, "Down", "peel")
+  tab.click("Carry over to the word across")
+  expect boxes(tab, "Across") == "PL__E" and tallies(tab)[0] == "1 of 276"
+  tab.type("Swatch", "No. 4")
+  expect boxes(tab, "Across") == "__E__"
+  for button in ["MEAL", "Carry over to the word across"] { tab.click(button) }
+  expect boxes(tab, "Across") == "LA_EL" and tallies(tab)[0] == "1 of 276"
+
+  // The star is in the way even once there's no letter left to carry.
+  expect tab.is_disabled("Carry over to the word across")
+  tab.press_in("Across letter 3", "e")
+  tab.click("Carry over to the word across")
+  expect boxes(tab, "Across") == "LA_EL"
+}
+
+test "help leaves a star that the partner has, and a hint replaces a word that can't win" {
+  set_time_limit(120s)
+  tab = open_game()
+  for button in ["BRIDE", "Carry over to the word down"] { tab.click(button) }
+  expect both_words(tab) == "BRIDE BEER" and stars(tab) == "R"
+  for button in ["Start over", "ACORN", "Hint"] { tab.click(button) }
+  expect both_words(tab) == "B____ ___R" and stars(tab) == "BR"
 }
 
 test "on a phone, weaving shows the cloth, and Next swatch goes back up to the loom" {
