@@ -224,6 +224,11 @@ pub spec fn Round.could_win(self) -> Bool {
   any pair in @puzzle.answers { @leads_to(pair) }
 }
 
+// The word on this side of the loom is whole, and is in an answer.
+pub spec fn Round.has_winning_word(self, side: Side) -> Bool {
+  any pair in @puzzle.answers { @line(side).spells(pair.word(side)) }
+}
+
 fn opposite(side: Side) -> Side {
   if side == :across { :down } else { :across }
 }
@@ -324,6 +329,21 @@ pub fn Round.carry_to(edit self, side: Side, listed: [Word]) {
 
   claim @ruled_out.words(side) == (old @ruled_out).words(side)
   claim found is none or (@across == old @across and @down == old @down)
+
+  // A word of an answer stays, and so do the stars for Clear. The only letters left that don't suit
+  // one of its partners are the player's own, with no star.
+  spec from = opposite(side)
+  claim @line(from) == old @line(from) and @clues == old @clues
+  claim if (old self).has_winning_word(from) {
+    any pair in @puzzle.answers {
+      @line(from).spells(pair.word(from)) and every position, letter in @line(side).letters {
+        letter is none
+          or letter == pair.word(side)[position]
+          or (letter == (old self).line(side).search[position]
+            and letter != @revealed(Stripe { side, position }))
+      }
+    }
+  }
 
   if @dead_end(opposite(side), listed) is some(word) {
     @ruled_out.words(opposite(side)).add(word)
@@ -490,6 +510,21 @@ pub fn Round.take_hint(edit self) {
       clue.is_true_of(pair)
         and @letter(clue.stripe) == clue.letter
         and (old self).letter(clue.stripe) != clue.letter
+    }
+  }
+
+  // If the loom has a word of an answer, one such word stays, and the hint is from an answer with
+  // it.
+  claim if any side: Side { (old self).has_winning_word(side) } {
+    any pair in @puzzle.answers {
+      (any side: Side {
+        @line(side) == (old self).line(side) and @line(side).spells(pair.word(side))
+      })
+        and (old @attempt() == pair or any clue: Clue {
+          clue.is_true_of(pair)
+            and @letter(clue.stripe) == clue.letter
+            and (old self).letter(clue.stripe) != clue.letter
+        })
     }
   }
 

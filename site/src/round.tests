@@ -1,7 +1,7 @@
 import ./pattern { Pattern }
 import ./puzzle { clues_for }
 import ./samples { pair, word }
-import ./swatches { Swatch }
+import ./swatches { Swatch, all_swatches }
 import ./vocabulary
 import ./words { spell }
 
@@ -178,4 +178,42 @@ test "from any part of any answer, hints fill in just the blanks" (
   for _ in 0..hints_needed { round.take_hint() }
   expect kept.all(clue => round.letter(clue.stripe) == clue.letter)
   expect round.attempt() is some(found) and answers.has(found)
+}
+
+// The word is typed over whatever earlier hints have starred on its side.
+fn with_word_of(answer: Pair, side: Side, fresh: Round, hints: Int) -> Round {
+  var round = fresh
+  for _ in 0..hints { round.take_hint() }
+  for stripe in round.stripes(side) { round.write(stripe, answer.word(side)[stripe.position]) }
+  round
+}
+
+test "on every swatch, help leads from each word of each answer to a win with that word" {
+  set_time_limit(180s)
+  fresh = Round(each(all_swatches).puzzle())
+  for answer in fresh.puzzle.answers {
+    for side in Side.all {
+      other = opposite(side)
+      partners = fresh.puzzle.answers
+        .filter(it => it.word(side) == answer.word(side))
+        .map(it => spell(it.word(other)))
+      for hints in [0, 2, 4] {
+        start = with_word_of(answer, side, fresh, hints)
+
+        var carried = copy start
+        if carried.can_carry_to(other, vocabulary.listed) {
+          carried.carry_to(other, vocabulary.listed)
+        }
+
+        found = carried.line(other).candidates(vocabulary.listed)
+        expect found.any(it => partners.has(spell(it)))
+        expect not carried.can_carry_to(other, vocabulary.listed)
+
+        var hinted = copy start
+        for _ in answer.word(other) { hinted.take_hint() }
+        expect hinted.line(side) == start.line(side)
+        expect hinted.line(other).word() is some(it) and partners.has(spell(it))
+      }
+    }
+  }
 }
