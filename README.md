@@ -42,6 +42,14 @@ Chromium, and not with a real phone's keyboard.
 - **Hints** cost nothing. Each adds a letter of an answer that you're on the way to. If there's none,
   it's from the nearest answer that has the ★ letters. A hint gets a ★ too, and so outlasts *Clear*,
   unless its answer lacks one of those.
+- **Help goes by a winning word,** which is a whole word of an answer that's on the loom.
+  - A hint then comes from an answer that has that word. If several qualify, through either word, it
+    chooses among them as above, so of two words from different answers it keeps one.
+  - If every partner of the word that's kept, or carried from, lacks one of the ★ letters on the
+    loom's other side, *Hint* and *Carry over* take all that side's ★ letters off, and put back any
+    word that's picked there. *Clear* brings the ★ letters back. So on Ribbon No. 1, carrying from
+    PLUME gives PEEL, in spite of the ★ R.
+  - The hint's answer and letter go by the loom as it was shown, so the letter is always a new one.
 - **Start over** puts this swatch back to its one revealed letter, forgets its ruled-out words, and
   takes down any verdict with its cloth. It leaves the chest, the solved marks, the switch and other
   swatches alone, and is disabled when it would change nothing.
@@ -149,12 +157,14 @@ replaces the other, with any hint or ruled-out word that its move added.
 - *Proved of hints:* If the loom could become an answer, it still can after a hint, and has lost no
   letter. Until an answer is on the loom, each hint puts in a letter of one that wasn't there. The ★
   letters are all true of one answer.
-- *Not covered:* Help may lead away from a winning word when other letters on the loom don't go with
-  it, even just the ★. On Ribbon No. 1, PLUME wins with PEEL. But pick PLUME while the ★ R is on the
-  loom, and a hint takes PLUME off, or *Carry over* gives PEER.
+- *Proved of a winning word:* If just one word of an answer is on the loom, a hint leaves it there,
+  and if two are, it leaves at least one. The hint is a letter of an answer that has the word that
+  stays. Carrying from such a word leaves it too. Afterward, each letter on the other side is right
+  for one and the same partner, unless it has no ★ and was already in that side's search.
 - *Only tested:* That enough hints reach a win, which answer is nearest, when a letter is carried,
-  the *Carry over* button, and the advice's words and numbers. So are typing, which swatch comes
-  next, and links.
+  just when ★ letters are taken off, the *Carry over* button, and the advice's words and numbers. So
+  are typing, which swatch comes next, and links. Hints, and carrying from a winning word, are
+  compared with a plain model, and are tried from every word of every answer.
 
 **A word that's in any answer of a swatch is never ruled out there, whatever is done or was saved.**
 

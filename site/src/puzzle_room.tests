@@ -97,10 +97,10 @@ test "one word's letters show faintly in the other, and Carry over searches for 
   expect tab.is_disabled("Carry over to the word across")
 }
 
-test "Carry over leaves a revealed letter alone" {
+test "Carry over leaves a revealed letter alone, from a word that's in no answer" {
   set_time_limit(120s)
   tab = open_game()
-  tab.click("PLUME")
+  type_word(tab, "Across", "plane")
   tab.click("Carry over to the word down")
   expect boxes(tab, "Down") == "PEER"
 }

@@ -271,6 +271,14 @@ pub fn Round.carried(self, stripe: Stripe) -> Letter? {
     }
   }
 
+  // From a word of an answer, it's right whatever is on its own side.
+  spec from = opposite(stripe.side)
+  claim every pair in @puzzle.answers {
+    if result is some(letter) and @line(from).spells(pair.word(from)) {
+      pair.word(stripe.side)[stripe.position] == letter
+    }
+  }
+
   letters = @partners(stripe).filter_map(partner => @letter(partner))
   first = try letters.first()
   if letters.all(letter => letter == first) { first } else { none }
@@ -278,11 +286,117 @@ pub fn Round.carried(self, stripe: Stripe) -> Letter? {
 
 // The search that one side would have with its carried letters. A revealed letter isn't replaced.
 fn Round.carried_search(self, side: Side) -> List<Letter?> {
+  claim result.size == @puzzle.pattern.length(side)
+  claim every pair in @puzzle.answers {
+    if @line(opposite(side)).spells(pair.word(opposite(side))) {
+      every position, letter in result {
+        letter == @line(side).search[position] or letter == pair.word(side)[position]
+      }
+    }
+  }
+
   @stripes(side).map(stripe => {
     typed = @line(side).search[stripe.position]
     if typed is not none and typed == @revealed(stripe) { return typed }
     if @carried(stripe) is some(letter) { some(letter) } else { typed }
   })
+}
+
+// The answers that have the word on this side of the loom.
+fn Round.answers_with_word(self, side: Side) -> List<Pair> {
+  claim every pair: Pair {
+    result.has(pair) == (@puzzle.answers.has(pair) and @line(side).spells(pair.word(side)))
+  }
+
+  word = @line(side).word() else return []
+  @puzzle.answers.filter(pair => pair.word(side) == word)
+}
+
+// Whether the pair lacks a starred letter that's on this side of the loom, or in its search.
+fn Round.lacks_a_star(self, pair: Pair, side: Side) -> Bool {
+  proved require @puzzle.answers.has(pair)
+  claim never panics
+  claim result == any position, letter in pair.word(side) {
+    @revealed(Stripe { side, position }) is some(star)
+      and star != letter
+      and (@line(side).letters[position] == star or @line(side).search[position] == star)
+  }
+
+  line = @line(side)
+  for position, letter in pair.word(side) {
+    star = @revealed(Stripe { side, position }) else continue
+    if star != letter and (line.letters[position] == star or line.search[position] == star) {
+      return true
+    }
+  }
+
+  false
+}
+
+// Whether the other side has a word of an answer, whose every partner lacks a star on this side.
+fn Round.are_stars_in_the_way(self, side: Side) -> Bool {
+  answers = @answers_with_word(opposite(side))
+  not answers.is_empty() and answers.all(pair => @lacks_a_star(pair, side))
+}
+
+// Readies a side for a partner of the word on the other.
+fn Round.make_way(edit self, side: Side) {
+  spec searched = old @line(side).search
+  spec from = opposite(side)
+  claim if (old self).has_winning_word(from) {
+    any pair in @puzzle.answers {
+      @line(from).spells(pair.word(from)) and @suits(side, @line(side).search, searched, pair)
+    }
+  }
+
+  claim if (old self).could_win() and old @line(side).letters == searched {
+    identical(self, old self)
+  }
+
+  claim @line(from) == old @line(from)
+  claim @puzzle == old @puzzle and @clues == old @clues and identical(@ruled_out, old @ruled_out)
+
+  if @are_stars_in_the_way(side) { @take_off_stars(side) }
+}
+
+// Each of the letters is right for the pair, or was already in the search and has no star.
+spec fn Round.suits(self, side: Side, letters: [Letter?], searched: [Letter?], pair: Pair) -> Bool {
+  every position, letter in letters {
+    letter is none
+      or letter == pair.word(side)[position]
+      or (letter == searched[position] and letter != @revealed(Stripe { side, position }))
+  }
+}
+
+// A picked word can't have a gap, so it's put back.
+fn Round.take_off_stars(edit self, side: Side) {
+  spec searched = old @line(side).search
+  claim @line(side).letters == @line(side).search
+  claim every position, letter in @line(side).letters {
+    letter
+      == if searched[position] == @revealed(Stripe { side, position }) {
+        none
+      } else {
+        searched[position]
+      }
+  }
+
+  claim @line(opposite(side)) == old @line(opposite(side))
+  claim @puzzle == old @puzzle and @clues == old @clues and identical(@ruled_out, old @ruled_out)
+
+  @line_to_change(side).put_back()
+  for done, stripe in @stripes(side) {
+    invariant every position, letter in @line(side).letters {
+      letter
+        == if position < done and searched[position] == @revealed(Stripe { side, position }) {
+          none
+        } else {
+          searched[position]
+        }
+    }
+
+    if @letter(stripe) == @revealed(stripe) { @write(stripe, none) }
+  }
 }
 
 // The word on this side of the loom, if it's whole and listed, and is in no answer.
@@ -310,10 +424,11 @@ pub proof fn a_dead_end_has_no_partner(round: Round, side: Side, word: Word, lis
     })
 }
 
-// Whether carrying would rule out a dead end, or else add or change a letter on the loom.
+// Whether carrying would rule out a dead end, or else add, change or take off a letter on the loom.
 pub fn Round.can_carry_to(self, side: Side, listed: [Word]) -> Bool {
   from = opposite(side)
   if @dead_end(from, listed) is some(word) { return not @ruled_out.has(from, word) }
+  if @are_stars_in_the_way(side) { return true }
   search = @carried_search(side)
   @stripes(side)
     .any(stripe => search[stripe.position] is some(letter) and @letter(stripe) != letter)
@@ -336,12 +451,8 @@ pub fn Round.carry_to(edit self, side: Side, listed: [Word]) {
   claim @line(from) == old @line(from) and @clues == old @clues
   claim if (old self).has_winning_word(from) {
     any pair in @puzzle.answers {
-      @line(from).spells(pair.word(from)) and every position, letter in @line(side).letters {
-        letter is none
-          or letter == pair.word(side)[position]
-          or (letter == (old self).line(side).search[position]
-            and letter != @revealed(Stripe { side, position }))
-      }
+      @line(from).spells(pair.word(from))
+        and @suits(side, @line(side).letters, old @line(side).search, pair)
     }
   }
 
@@ -350,8 +461,13 @@ pub fn Round.carry_to(edit self, side: Side, listed: [Word]) {
     return
   }
 
+  @make_way(side)
   search = @carried_search(side)
-  for position, letter in search { @line_to_change(side).write(position, letter) }
+  for position, letter in search {
+    invariant @line(side).letters[..position] == search[..position]
+
+    @line_to_change(side).write(position, letter)
+  }
 }
 
 // A wrong pair may hold a word of an answer. That word didn't fail, so only dead ends go.
@@ -472,16 +588,31 @@ fn Round.do_clash(self, one: Stripe, other: Stripe) -> Bool {
 }
 
 // An answer that the player is on the way to, or else the nearest that has the starred letters.
+// If any answers have a word that's on the loom, it's one of those.
 fn Round.answer_to_hint(self) -> Pair {
+  spec has_word = @has_winning_word(:across) or @has_winning_word(:down)
   claim @puzzle.answers.has(result)
-  claim if @could_win() { @leads_to(result) } else { has_all(result, @clues) }
+  claim if has_word { @has_word_of(result) }
+  claim if @could_win() {
+    @leads_to(result)
+  } else {
+    has_all(result, @clues)
+      or (has_word
+        and every pair in @puzzle.answers { not (@has_word_of(pair) and has_all(pair, @clues)) })
+  }
 
   nearest: read Pair? = @puzzle.answers.min_by(pair => {
     misfits = @across.misfits(pair.across) + @down.misfits(pair.down)
-    (misfits > 0, not has_all(pair, @clues), misfits)
+    (not @has_word_of(pair), misfits > 0, not has_all(pair, @clues), misfits)
   })
 
   nearest else panic("a puzzle has answers")
+}
+
+fn Round.has_word_of(self, pair: Pair) -> Bool {
+  claim result == (@across.spells(pair.across) or @down.spells(pair.down))
+
+  @across.word() == pair.across or @down.word() == pair.down
 }
 
 fn Round.next_hint(self, answer: Pair) -> Clue? {
@@ -528,9 +659,17 @@ pub fn Round.take_hint(edit self) {
     }
   }
 
-  // No star is lost, and a player who has kept the starred letters gets another.
+  // No star is lost. A player who has kept the starred letters gets another, unless the loom has a
+  // word of an answer, and every answer with such a word lacks one of them.
+  spec suits_stars = not ((old self).has_winning_word(:across)
+      or (old self).has_winning_word(:down))
+    or any pair in (old @puzzle).answers {
+      (old self).has_word_of(pair) and has_all(pair, old @clues)
+    }
+
   claim every clue in old @clues { @clues.has(clue) }
-  claim if every clue in old @clues { (old self).letter(clue.stripe) == clue.letter } {
+  claim if suits_stars
+      and every clue in old @clues { (old self).letter(clue.stripe) == clue.letter } {
     (any pair in @puzzle.answers { old @attempt() == pair }) or any clue in @clues {
       @letter(clue.stripe) == clue.letter and (old self).letter(clue.stripe) != clue.letter
     }
@@ -544,11 +683,15 @@ pub fn Round.take_hint(edit self) {
 
   answer = @answer_to_hint()
   clue = @next_hint(answer) else return
+  prove if suits_stars and not @could_win() { has_all(answer, @clues) }
+  prove if @could_win() { @letter(clue.stripe) is none }
+  @make_way(clue.stripe.side)
 
   // Clear goes back to the starred letters, so a hint that's at odds with them gets no star.
   if has_all(answer, @clues) and not @clues.has(clue) { @clues.push(clue) }
   @line_to_change(clue.stripe.side).put_back()
   @write(clue.stripe, clue.letter)
+  prove if (old self).could_win() { @leads_to(answer) }
 }
 
 pub type Square =

@@ -79,8 +79,7 @@ test "a word isn't a dead end if its only partner lacks the revealed letter" {
   set_time_limit(120s)
   tab = open_game()
   for button in ["PLUME", to_down] { tab.click(button) }
-  expect both_words(tab) == "PLUME PEER" and tallies(tab) == ["276 of 276", "0 of 288"]
-  tab.press_in("Down letter 4", "l")
+  expect both_words(tab) == "PLUME PEEL" and tallies(tab) == ["276 of 276", "1 of 288"]
   tab.click("Weave it")
   expect verdict(tab) == "A perfect match! PLUME × PEEL weaves this swatch." and struck(tab) == ""
 }
