@@ -255,3 +255,20 @@ fn model_of(tab: BrowserTab, edit alone: Map<Text, BrowserTab>) -> BrowserTab {
   alone[link] = model
   model
 }
+
+test "whatever has been done on whichever swatch, undo and redo change nothing" {
+  set_time_limit(240s)
+  var rng = random.new(7)
+  tab = open_game()
+  for (moves, way) in drawn_visits(7) {
+    // Typing is what gives the browser something to undo.
+    type_word(tab, Side.all[rng.below(2)].title, ["b", "Ab", "oo"][rng.below(3)])
+    go(tab, way)
+    for move in moves { play(tab, move) }
+    look = look_of_loom(tab)
+    for key in ["ctrl+z", "ctrl+z", ["ctrl+y", "ctrl+shift+z"][rng.below(2)]] {
+      tab.press(key)
+      expect look_of_loom(tab) == look
+    }
+  }
+}
