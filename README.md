@@ -53,6 +53,8 @@ Chromium, and not with a real phone's keyboard.
 - **Start over** puts this swatch back to its one revealed letter, forgets its ruled-out words, and
   takes down any verdict with its cloth. It leaves the chest, the solved marks, the switch and other
   swatches alone, and is disabled when it would change nothing.
+- **The browser's undo and redo** change nothing on the puzzle's loom. They work in the free loom's
+  fields.
 - **Free loom.** Weave any two words of up to 12 letters. Accents are dropped, and ß, æ and œ are
   spelled out. Digits, punctuation, other alphabets and þ are left out.
 - **Chest.** Every cloth that you weave is kept here, right or wrong. Each can be saved as a picture
@@ -198,8 +200,7 @@ replaces the other, with any hint or ruled-out word that its move added.
 - *Only tested:* That those words always do, and that the page writes every move to its save and
   reads it back, however the swatch is opened and in whichever tab. Tabs that take turns are compared
   with one tab alone, and scripts go Back and Forward, and have two real tabs move at once. That one
-  swatch never changes another is also only tested, and the keyboard's undo and redo break it (see
-  REVIEWS.md).
+  swatch never changes another is also only tested, as is that undo and redo change nothing.
 
 **Whatever was saved, a swatch's ★ letters are all true of one of its answers.**
 

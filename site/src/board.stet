@@ -49,6 +49,7 @@ view LetterBox(stripe: Stripe) {
       style.--dye="rgb({@dye.red} {@dye.green} {@dye.blue})"
       value={@letter?.capital() else ""}
       placeholder={game.round.carried(stripe)?.capital()}
+      on.beforeinput={if is_undo_or_redo(event) { event.prevent_default() }}
       on.input={type_in(stripe, value, event)}
       on.paste.prevent={fill_from(stripe, event.text)}
       on.keydown={press(stripe, event)}
@@ -56,7 +57,12 @@ view LetterBox(stripe: Stripe) {
   </span>
 }
 
+// The browser's history of a box leaves out every move but typing, and may be another swatch's.
+fn is_undo_or_redo(event: TextEvent) -> Bool { event.input_type is "historyUndo" | "historyRedo" }
+
 fn type_in(stripe: Stripe, text: Str, event: TextEvent) {
+  // Not every way of undoing can be prevented.
+  if is_undo_or_redo(event) { return }
   if text.is_empty() { game.write(stripe, none) }
   before = game.round.letter(stripe)?.capital() else ""
   fill_from(stripe, entered(before, text, event))
