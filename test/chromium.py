@@ -28,7 +28,7 @@ def serve(site):
 class Browser:
     """A browser that's killed, with no chance to save, at the end of its `with` block."""
 
-    def __init__(self, profile):
+    def __init__(self, profile, *more_flags):
         program = os.environ.get("CHROME_PATH") or shutil.which("chromium")
         (their_input, commands), (replies, their_output) = os.pipe(), os.pipe()
 
@@ -37,7 +37,7 @@ class Browser:
             os.dup2(ends[0], 3)
             os.dup2(ends[1], 4)
 
-        flags = ["--headless", "--no-sandbox", "--remote-debugging-pipe"]
+        flags = ["--headless", "--no-sandbox", "--remote-debugging-pipe", *more_flags]
         self.process = subprocess.Popen(
             [program, *flags, f"--user-data-dir={profile}", "about:blank"],
             preexec_fn=connect,

@@ -1,0 +1,64 @@
+#!/usr/bin/env python3
+"""Every picture comes back by itself after the browser's graphics restart, and nothing else changes."""
+import os
+import tempfile
+import time
+
+from chromium import Browser, serve
+
+# Canvases are drawn by a GPU that runs in software, and go back to it however often it crashes.
+GPU = [
+    "--enable-gpu",
+    "--use-angle=swiftshader",
+    "--enable-unsafe-swiftshader",
+    "--enable-gpu-rasterization",
+    "--ignore-gpu-blocklist",
+    "--disable-gpu-process-crash-limit",
+]
+
+# A checksum of each canvas on the page, or 0 for one that's blank.
+PICTURES = """[...document.querySelectorAll('canvas')].map(canvas => {
+    const pen = new OffscreenCanvas(canvas.width, canvas.height)
+        .getContext('2d', {willReadFrequently: true})
+    pen.drawImage(canvas, 0, 0)
+    return new Uint32Array(pen.getImageData(0, 0, canvas.width, canvas.height).data.buffer)
+        .reduce((sum, pixel) => (Math.imul(sum, 31) + pixel) >>> 0, 0)
+})"""
+
+
+def finished_pictures(tab, count):
+    tab.expect(f"{PICTURES}.filter(Boolean).length", count)
+    time.sleep(2)  # A cloth takes a second and a half to weave.
+    pictures = None
+    while pictures != (pictures := tab.run(PICTURES)):
+        time.sleep(0.5)
+    return pictures
+
+
+def restart_graphics(tab):
+    tab.run("window.wasLost = false; addEventListener('contextlost', () => wasLost = true, true)")
+    tab.browser.answer_to(tab.browser.send("Browser.crashGpuProcess"))
+    tab.expect("wasLost", True)
+
+
+def expect_pictures_to_come_back(tab, count):
+    pictures, text = finished_pictures(tab, count), tab.run("document.body.textContent")
+    restart_graphics(tab)
+    tab.expect(PICTURES, pictures)
+    tab.expect("document.body.textContent", text)
+
+
+site = serve(os.environ["SITE"])
+with tempfile.TemporaryDirectory(ignore_cleanup_errors=True) as profile:
+    with Browser(profile, *GPU) as browser:
+        tab = browser.open(site)
+        for label in ["BRIDE", "BEER", "Weave it"]:
+            tab.click(label)
+        tab.expect_texts(".verdict", ["A perfect match! BRIDE × BEER weaves this swatch."])
+        expect_pictures_to_come_back(tab, 2)
+        for room in ["Free loom", "Chest"]:
+            tab.click(room)
+            expect_pictures_to_come_back(tab, 1)
+        tab.run("document.querySelector('.sample').click()")
+        expect_pictures_to_come_back(tab, 2)
+        tab.expect_texts(".sample", ["BRIDE × BEER★ Solved Ribbon No. 1"])
