@@ -62,3 +62,19 @@ with tempfile.TemporaryDirectory(ignore_cleanup_errors=True) as profile:
         tab.run("document.querySelector('.sample').click()")
         expect_pictures_to_come_back(tab, 2)
         tab.expect_texts(".sample", ["BRIDE × BEER★ Solved Ribbon No. 1"])
+
+        # The rules have a picture too, and what's behind them has already come back once.
+        for label in ["Close", "Puzzle"]:
+            tab.click(label)
+        tab.run("document.querySelector('[aria-label=\"How to play\"]').click()")
+        for _ in range(2):
+            expect_pictures_to_come_back(tab, 3)
+        tab.click("Got it")
+
+        # The graphics restart in the middle of a weaving, and the loom changes before they're back.
+        pictures = finished_pictures(tab, 2)
+        for label in ["DOOR", "Weave it", "BEER", "Weave it", "DOOR"]:
+            tab.click(label)
+        restart_graphics(tab)
+        tab.click("BEER")
+        assert finished_pictures(tab, 2) == pictures
