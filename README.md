@@ -149,6 +149,12 @@ replaces the other, with any hint or ruled-out word that its move added.
   first. Painting it is only tested, by reading one label back from its file.
 - *Not checked:* The rod, shuttle and fringe.
 
+**Every picture comes back by itself after the browser's graphics restart.** That weaves nothing new,
+and changes nothing saved.
+
+- *Only tested:* A script crashes a software GPU in each room, under an opened cloth and the rules,
+  and in the middle of a weaving. It compares every canvas, and the page's text, with what was there.
+
 **The game's help never leads away from a win.**
 
 - *Proved:* While the letters on the loom could still become a pair that makes the pattern, no square

@@ -2,7 +2,7 @@
 import browser
 import ./game
 import ./letters { Letter, rgb }
-import ./paint { pen_of }
+import ./paint { keep_painted }
 import ./puzzle { Stripe }
 import ./swatch_picture { canvas_size, paint_swatch }
 import ./typing { entered }
@@ -14,7 +14,7 @@ pub view Board() {
 
     await next_draw()
     canvas = document.element("canvas#swatch")
-    paint_swatch(pen_of(canvas), game.round)
+    await keep_painted(canvas, pen => paint_swatch(pen, game.round))
   }
 
   <div class="board">

@@ -6,7 +6,7 @@ import ./chest { Cloth }
 import ./fabric { gauge_for, tartan }
 import ./keepsake { Keepsake }
 import ./kept
-import ./paint { pen_of, picture_of }
+import ./paint { keep_painted, picture_of }
 import ./words { Pair }
 
 const sample_size = 456
@@ -66,7 +66,7 @@ view Sample(cloth: Cloth, on.open) {
       width={sample_size}
       height={sample_size}
       aria-hidden="true"
-      on.mount={paint_sample(element, cloth.pair)}
+      on.mount={await keep_painted(element, pen => paint_sample(pen, cloth.pair))}
     ></canvas>
     <b>{cloth.pair.title()}</b>
     if cloth.solved is some(swatch) {
@@ -75,10 +75,10 @@ view Sample(cloth: Cloth, on.open) {
   </button>
 }
 
-fn paint_sample(canvas: HTMLCanvasElement, pair: Pair) {
+fn paint_sample(pen: CanvasRenderingContext2D, pair: Pair) {
   gauge = gauge_for(pair, sample_size)
   threads = sample_size / gauge
-  pen_of(canvas).draw_image(picture_of(tartan(pair, threads, threads), gauge), 0, 0)
+  pen.draw_image(picture_of(tartan(pair, threads, threads), gauge), 0, 0)
 }
 
 view Unfolded(cloth: Cloth, on.close) {

@@ -2,7 +2,7 @@
 import browser
 import math { tau }
 import ./fabric { Fabric, gauge_for, tartan }
-import ./paint { pen_of, picture_of }
+import ./paint { keep_painted, pen_of, picture_of }
 import ./words { Pair }
 
 // These sizes are in the canvas's pixels, of which there are about two to each of the page's.
@@ -26,27 +26,41 @@ pub view Hanging(pair: Pair) {
     height={canvas_height}
     role="img"
     aria-label="The tartan of {pair.title()}"
-    on.mount={await weave(pen_of(element), pair)}
+    on.mount={await hang(element, pair)}
   ></canvas>
 }
 
-fn weave(pen: CanvasRenderingContext2D, pair: Pair) {
+fn hang(canvas: HTMLCanvasElement, pair: Pair) {
   gauge = gauge_for(pair, width)
   cloth = tartan(pair, width / gauge, length / gauge)
-  picture = picture_of(cloth, gauge)
-  add_folds(pen_of(picture))
   if not Window.matches_media("(prefers-reduced-motion: reduce)") {
-    started = await Window.next_frame()
-    var progress = 0.0
-    while progress < 1.0 {
-      paint_unfinished(pen, cloth, picture, progress)
-      progress = (await Window.next_frame() - started) / weaving_ms
-    }
+    await weave(pen_of(canvas), cloth)
   }
 
+  await keep_painted(canvas, pen => paint_finished(pen, cloth))
+}
+
+fn weave(pen: CanvasRenderingContext2D, cloth: Fabric) {
+  picture = folded_picture(cloth)
+  started = await Window.next_frame()
+  var progress = 0.0
+  while progress < 1.0 {
+    paint_unfinished(pen, cloth, picture, progress)
+    progress = (await Window.next_frame() - started) / weaving_ms
+  }
+}
+
+// This makes its own picture, since one that was made earlier may have been wiped.
+fn paint_finished(pen: CanvasRenderingContext2D, cloth: Fabric) {
   paint_bare_rod(pen)
   paint_fringe(pen, cloth)
-  pen.draw_image(picture, left, top)
+  pen.draw_image(folded_picture(cloth), left, top)
+}
+
+fn folded_picture(cloth: Fabric) -> HTMLCanvasElement {
+  picture = picture_of(cloth, width / cloth.warp.size)
+  add_folds(pen_of(picture))
+  picture
 }
 
 fn paint_unfinished(

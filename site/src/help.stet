@@ -2,7 +2,7 @@
 import browser
 import icons { Icon }
 import widgets/dialog
-import ./paint { pen_of }
+import ./paint { keep_painted }
 import ./pattern { Pattern }
 import ./puzzle { Puzzle, clues_for }
 import ./round { Round }
@@ -71,7 +71,7 @@ view Example() {
     <canvas
       width={canvas_size(@round, :across)}
       height={canvas_size(@round, :down)}
-      on.mount={paint_swatch(pen_of(element), @round)}
+      on.mount={await keep_painted(element, pen => paint_swatch(pen, @round))}
     ></canvas>
   </div>
 }

@@ -6,6 +6,15 @@ pub fn pen_of(canvas: HTMLCanvasElement) -> CanvasRenderingContext2D {
   canvas.get_context("2d") else panic("this browser can't draw on a canvas")
 }
 
+// Paints a canvas on the page, and again whenever the browser's graphics have restarted, since that
+// wipes every canvas. It never returns, so it's for a task or an `on.mount`.
+pub fn keep_painted(canvas: HTMLCanvasElement, paint: fn(CanvasRenderingContext2D)) {
+  loop {
+    paint(pen_of(canvas))
+    _ = await canvas.next_contextrestored()
+  }
+}
+
 fn blank_canvas(width: Int, height: Int) -> HTMLCanvasElement {
   canvas = document.create_element("canvas")
   canvas.width = width
