@@ -10,7 +10,7 @@ Chromium, and not with a real phone's keyboard.
     stet run --watch     # serves the page, and prints its address
     stet prove           # proves the claims
     stet test            # runs the tests, which need Node 22.15 or later, and Chromium
-    stet test --scripts  # also races and kills a real browser, which needs Python 3.10 or later
+    stet test --scripts  # also races, crashes and kills a real browser, which needs Python 3.10 or later
     stet release         # writes the site to site/dist
 
 ## How to play
@@ -91,6 +91,10 @@ Chromium, and not with a real phone's keyboard.
 ## Limits
 
 - **If two tabs move on one swatch in the same instant,** one of the moves may be lost.
+- **A damaged old save may lose a win without a notice.** Its swatch then shows as unsolved. Only the
+  chest says when something couldn't be read.
+- **A killed browser may forget the last chosen swatch and the switch,** if they were changed just
+  before.
 - **The dyes stay as they are,** so that cloths that people have kept or shared don't change color.
   With red-green blindness, H and K or E and U look almost the same. The swatch has stitches and
   crosses to help, but a finished cloth doesn't.
