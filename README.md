@@ -10,7 +10,7 @@ Chromium, and not with a real phone's keyboard.
     stet run --watch     # serves the page, and prints its address
     stet prove           # proves the claims
     stet test            # runs the tests, which need Node 22.15 or later, and Chromium
-    stet test --scripts  # also races, crashes and kills a real browser, which needs Python 3.10 or later
+    stet test --scripts  # also drives and kills a real browser, which needs Python 3.10 or later
     stet release         # writes the site to site/dist
 
 ## How to play

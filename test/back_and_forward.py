@@ -2,7 +2,6 @@
 """A page that Back or Forward brings out of the browser's cache shows the swatch as it was left."""
 import os
 import tempfile
-import time
 
 from chromium import Browser, button, serve
 
@@ -32,8 +31,7 @@ with tempfile.TemporaryDirectory(ignore_cleanup_errors=True) as profile, Browser
 
     # A page that has missed nothing takes moves again too.
     tab.leave_by("history.back()")
-    time.sleep(1)
-    tab.click("Start over")
+    tab.expect(f"{button('Start over')}?.click(); !{button('Start over')}", True)
     tab.expect_loom("_____", "___R*", "276 of 276", "13 of 288")
 
     # Here DOOR is pressed as the page comes back, before it has read what was saved meanwhile.
@@ -41,6 +39,6 @@ with tempfile.TemporaryDirectory(ignore_cleanup_errors=True) as profile, Browser
     tab.expect_texts(".tally", ["276 of 276", "13 of 288"])
     tab.run(f"onpagehide = () => onpageshow = () => setTimeout(() => {button('DOOR')}.click())")
     take_notes_and_go_back(tab)
-    time.sleep(1)
+    tab.expect_texts(".tally", ["27 of 276", "13 of 288, 4 left"])
     tab.leave_by("location.reload()")
     tab.expect_texts(".tally", ["27 of 276", "13 of 288, 4 left"])

@@ -117,8 +117,13 @@ class Tab:
     def call(self, method, **params):
         return self.browser.answer_to(self.browser.send(method, self.session, **params))
 
+    def wait_until_saved(self):
+        """Until then, the page would have the browser ask before it's left."""
+        self.expect("dispatchEvent(new Event('beforeunload', {cancelable: true}))", True)
+
     def leave_by(self, code):
         """Runs code that goes to another page, and waits until that one is showing."""
+        self.wait_until_saved()
         page = self.run("performance.timeOrigin")
         self.run(code)
         self.expect(f"performance.timeOrigin != {page}", True)

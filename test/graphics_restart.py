@@ -1,5 +1,5 @@
 #!/usr/bin/env python3
-"""Every picture comes back by itself after the browser's graphics restart, and nothing else changes."""
+"""Every picture comes back after the browser's graphics restart, and nothing else changes."""
 import os
 import tempfile
 import time
@@ -77,4 +77,5 @@ with tempfile.TemporaryDirectory(ignore_cleanup_errors=True) as profile:
             tab.click(label)
         restart_graphics(tab)
         tab.click("BEER")
-        assert finished_pictures(tab, 2) == pictures
+        finished_pictures(tab, 2)
+        tab.expect(PICTURES, pictures)

@@ -1,5 +1,5 @@
 #!/usr/bin/env python3
-"""Two tabs on one swatch lose no quick key, and at most one of two moves made in the same instant."""
+"""Two tabs on one swatch lose no quick key, and at most one of two moves in the same instant."""
 import os
 import tempfile
 import time
@@ -18,8 +18,12 @@ with tempfile.TemporaryDirectory(ignore_cleanup_errors=True) as profile, Browser
         one.click("BEAR")
         expect_in_both("_____", "BEAR*", "276 of 276", "13 of 288, 4 left")
         click_at_once((one, "Hint"), (other, "DOOR"))
-        time.sleep(1)
-        other.expect_loom(*one.run(LOOM))
+        for tab in tabs:
+            tab.wait_until_saved()
+        deadline = time.monotonic() + 20
+        while one.run(LOOM) != other.run(LOOM):
+            assert time.monotonic() < deadline, "the tabs still differ"
+            time.sleep(0.1)
         assert one.run(LOOM) in [
             ["B*____", "BEAR*", "27 of 276", "13 of 288, 4 left"],
             ["_____", "DOOR*", "276 of 276", "13 of 288, 4 left"],

@@ -17,7 +17,8 @@ def by_script(tab, command):
 
 site = serve(os.environ["SITE"])
 for give in [by_menu, by_script]:
-    with tempfile.TemporaryDirectory(ignore_cleanup_errors=True) as profile, Browser(profile) as browser:
+    folder = tempfile.TemporaryDirectory(ignore_cleanup_errors=True)
+    with folder as profile, Browser(profile) as browser:
         tab = browser.open(site)
 
         def expect_no_change(*loom):
