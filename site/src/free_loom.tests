@@ -1,5 +1,5 @@
 import test_tabs { BrowserTab, css, wait }
-import ./playing { open_game }
+import ./playing { chest_of, open_game, weave_freely }
 import ./pixels { Canvas }
 
 with test_tabs
@@ -40,4 +40,28 @@ test "a word with no letters or too many is refused, and the last cloth stays" {
   expect tab.is_disabled("Weave")
   expect tab.is_visible("Each word needs from 1 to 12 letters, A to Z.")
   expect tab.name_of(css(".hanging")) == "The tartan of SPELLING × TARTAN"
+}
+
+test "letters are spelled out before they're counted, and those with no spelling are left out" {
+  set_time_limit(120s)
+  tab = open_game()
+  weave_freely(tab, "Æþelstan", "Œuvre 2")
+  expect tab.name_of(css(".hanging")) == "The tartan of AEELSTAN × OEUVRE"
+  tab.type("Word across", "Großstraßen")
+  tab.press("enter")
+  expect tab.is_visible("Each word needs from 1 to 12 letters, A to Z.")
+  expect tab.name_of(css(".hanging")) == "The tartan of AEELSTAN × OEUVRE"
+}
+
+test "a link can name a swatch and a cloth, which isn't kept until it's woven" {
+  set_time_limit(120s)
+  tab = open_game("/?size=scarf&swatch=4&across=ada&down=bo")
+  expect tab.is_visible("Weave any two words")
+  expect tab.name_of(css(".hanging")) == "The tartan of ADA × BO"
+  expect chest_of(tab).is_empty() and tab.has_text(css(".empty"), "Nothing here yet.")
+  tab.click("Puzzle")
+  expect tab.texts(css(".segmented [aria-pressed=true]")) == ["Scarf"]
+    and tab.value("Swatch") == "4"
+  for button in ["Free loom", "Weave"] { tab.click(button) }
+  expect chest_of(tab) == ["ADA × BO"]
 }

@@ -1,5 +1,7 @@
 import test_tabs { BrowserTab, css }
-import ./playing { both_words, boxes, open_game, stars, tallies, type_word, verdict, weave }
+import ./playing {
+  both_words, boxes, listed_down, open_game, stars, tallies, type_word, verdict, weave,
+}
 
 with test_tabs
 
@@ -152,6 +154,38 @@ test "hints keep a winning word, and take off a star that its partner lacks unti
   expect both_words(tab) == "PLUME ___R" and stars(tab) == "R"
   for button in ["Start over", "DOOR", "PLUME", "Hint"] { tab.click(button) }
   expect both_words(tab) == "PLUME P___"
+}
+
+test "a hint puts back a word that's picked over a star in its way, and Clear brings the star back" {
+  set_time_limit(120s)
+  tab = open_game()
+  for button in ["PLUME", "PEAR", "Hint"] { tab.click(button) }
+  expect both_words(tab) == "PLUME __E_" and stars(tab) == ""
+  expect tallies(tab)[1] == "29 of 288, 17 left"
+  tab.click("Clear down")
+  expect both_words(tab) == "PLUME ___R" and stars(tab) == "R"
+  expect tallies(tab)[1] == "13 of 288, 4 left"
+}
+
+test "of two words from different answers, a hint keeps the one whose answer has the stars" {
+  set_time_limit(120s)
+  tab = open_game()
+  for button in ["PLUME", "BEER", "Hint"] { tab.click(button) }
+  expect both_words(tab) == "B____ BEER" and tallies(tab)[0] == "27 of 276"
+  expect stars(tab) == "BR" and tab.count(css(".side-across .revealed")) == 1
+}
+
+test "Carry over from a word with several partners finds them all, and a win names the others" {
+  set_time_limit(120s)
+  tab = open_game()
+  tab.type("Swatch", "No. 4")
+  type_word(tab, "Across", "label")
+  tab.click("Carry over to the word down")
+  expect both_words(tab) == "LABEL _EAL" and listed_down(tab) == "MEAL SEAL TEAL"
+  for button in ["SEAL", "Weave it"] { tab.click(button) }
+  expect verdict(tab) == "A perfect match! LABEL × SEAL weaves this swatch."
+  expect tab.texts(css(".caption"))
+    == ["Solved! This swatch is also woven by LABEL × MEAL, LABEL × TEAL, TREAT × CART."]
 }
 
 test "Carry over from a winning word takes off the stars that its partner lacks" {

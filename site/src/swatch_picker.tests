@@ -20,6 +20,16 @@ test "a win is counted once, leads on to a fresh swatch, and outlasts a reload" 
   expect tab.value("Swatch") == "2" and tab.texts(css(".score")) == ["1 of 50 solved"]
 }
 
+test "Skip goes round from the last swatch to the first that's unsolved" {
+  set_time_limit(120s)
+  tab = open_game()
+  weave(tab, "BRIDE", "BEER")
+  tab.visit("/?size=kilt&swatch=50")
+  tab.click("Skip")
+  expect tab.texts(css(".segmented [aria-pressed=true], .score")) == ["Ribbon", "1 of 50 solved"]
+  expect tab.value("Swatch") == "2" and tab.address() == "/?size=ribbon&swatch=2"
+}
+
 test "another size has its own swatches, and pressing the same size loses nothing" {
   set_time_limit(120s)
   tab = open_game()
