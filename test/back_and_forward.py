@@ -1,26 +1,21 @@
 #!/usr/bin/env python3
 """A page that Back or Forward brings out of the browser's cache shows the swatch as it was left."""
-import os
-import tempfile
-
-from chromium import Browser, button, serve
+from game_page import GameBrowser, button
 
 
 def take_notes_and_go_back(tab):
     tab.expect_loom("_____", "___R*", "276 of 276", "13 of 288")
     tab.run("window.isCached = true")
     tab.leave_by("location = '?size=ribbon&swatch=1'")
-    for label in ["BEAR", "Hint"]:
-        tab.click(label)
+    tab.click("BEAR", "Hint")
     tab.expect_loom("B*____", "BEAR*", "27 of 276", "13 of 288, 4 left")
     tab.run("window.isCached = true")
     tab.leave_by("history.back()")
     tab.expect("window.isCached", True)
 
 
-site = serve(os.environ["SITE"])
-with tempfile.TemporaryDirectory(ignore_cleanup_errors=True) as profile, Browser(profile) as browser:
-    tab = browser.open(site)
+with GameBrowser() as browser:
+    tab = browser.open()
     take_notes_and_go_back(tab)
     tab.expect_loom("B*____", "BEAR*", "27 of 276", "13 of 288, 4 left")
     tab.click("DOOR")
@@ -35,7 +30,7 @@ with tempfile.TemporaryDirectory(ignore_cleanup_errors=True) as profile, Browser
     tab.expect_loom("_____", "___R*", "276 of 276", "13 of 288")
 
     # Here DOOR is pressed as the page comes back, before it has read what was saved meanwhile.
-    tab = browser.open(site)
+    tab = browser.open()
     tab.expect_texts(".tally", ["276 of 276", "13 of 288"])
     tab.run(f"onpagehide = () => onpageshow = () => setTimeout(() => {button('DOOR')}.click())")
     take_notes_and_go_back(tab)

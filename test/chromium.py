@@ -1,4 +1,4 @@
-"""Drives the built site in a real Chromium, which a script can kill as no page test can."""
+"""Drives any site in a real Chromium, which a script can kill as no page test can."""
 import contextlib
 import fcntl
 import functools
@@ -8,6 +8,7 @@ import os
 import shutil
 import signal
 import subprocess
+import tempfile
 import threading
 import time
 
@@ -25,10 +26,34 @@ def serve(site):
     return f"http://127.0.0.1:{server.server_port}"
 
 
-class Browser:
-    """A browser that's killed, with no chance to save, at the end of its `with` block."""
+def wait_for(name, find, expected):
+    """Calls `find` until it gives what's expected, for up to 20 seconds."""
+    found, deadline = None, time.monotonic() + 20
+    while time.monotonic() < deadline:
+        with contextlib.suppress(RuntimeError):  # The page may still be loading.
+            found = find()
+        if found == expected:
+            return
+        time.sleep(0.02)
+    raise AssertionError(f"{name} is {found}, and not {expected}")
 
-    def __init__(self, profile, *more_flags):
+
+class Browser:
+    """A browser that starts with nothing saved, and lasts as long as its `with` block."""
+
+    def __init__(self, *more_flags):
+        self.more_flags = more_flags
+        self.profile = tempfile.TemporaryDirectory(ignore_cleanup_errors=True)
+
+    def __enter__(self):
+        self.start()
+        return self
+
+    def __exit__(self, *_):
+        self.kill()
+        self.profile.cleanup()
+
+    def start(self):
         program = os.environ.get("CHROME_PATH") or shutil.which("chromium")
         (their_input, commands), (replies, their_output) = os.pipe(), os.pipe()
 
@@ -37,9 +62,9 @@ class Browser:
             os.dup2(ends[0], 3)
             os.dup2(ends[1], 4)
 
-        flags = ["--headless", "--no-sandbox", "--remote-debugging-pipe", *more_flags]
+        flags = ["--headless", "--no-sandbox", "--remote-debugging-pipe", *self.more_flags]
         self.process = subprocess.Popen(
-            [program, *flags, f"--user-data-dir={profile}", "about:blank"],
+            [program, *flags, f"--user-data-dir={self.profile.name}", "about:blank"],
             preexec_fn=connect,
             close_fds=False,
             start_new_session=True,
@@ -51,10 +76,8 @@ class Browser:
         self.commands, self.replies = os.fdopen(commands, "wb"), os.fdopen(replies, "rb")
         self.sent, self.answers = 0, {}
 
-    def __enter__(self):
-        return self
-
-    def __exit__(self, *_):
+    def kill(self):
+        """This gives it no chance to save. If it's started again, it has what was on disk."""
         os.killpg(self.process.pid, signal.SIGKILL)
         self.process.wait()
 
@@ -81,30 +104,15 @@ class Browser:
             raise RuntimeError(reply)
         return reply["result"]
 
-    def open(self, address):
-        target = self.answer_to(self.send("Target.createTarget", url=address, newWindow=True))
-        attached = self.answer_to(self.send("Target.attachToTarget", flatten=True, **target))
-        return Tab(self, attached["sessionId"])
-
-
-def button(label):
-    """JavaScript for the button with this label, which a count may follow."""
-    is_it = f"it.textContent.split(' (')[0] == {json.dumps(label)}"
-    return f"[...document.querySelectorAll('button:enabled')].find(it => {is_it})"
-
-
-# Each side's letters, with _ for an empty box and * after a starred one, and then the tallies.
-LOOM = """{
-    const all = (selector, within = document) => [...within.querySelectorAll(selector)]
-    const letter = it => (it.value || '_') + (it.closest('.revealed') ? '*' : '')
-    all('.boxes').map(side => all('input', side).map(letter).join(''))
-        .concat(all('.tally').map(it => it.textContent))
-}"""
+    def call(self, method, session=None, **params):
+        return self.answer_to(self.send(method, session, **params))
 
 
 class Tab:
-    def __init__(self, browser, session):
-        self.browser, self.session = browser, session
+    def __init__(self, browser, address):
+        target = browser.call("Target.createTarget", url=address, newWindow=True)
+        attached = browser.call("Target.attachToTarget", flatten=True, **target)
+        self.browser, self.session = browser, attached["sessionId"]
 
     def start(self, code):
         return self.browser.send(
@@ -115,7 +123,7 @@ class Tab:
         return self.browser.answer_to(self.start(code))["result"].get("value")
 
     def call(self, method, **params):
-        return self.browser.answer_to(self.browser.send(method, self.session, **params))
+        return self.browser.call(method, self.session, **params)
 
     def wait_until_saved(self):
         """Until then, the page would have the browser ask before it's left."""
@@ -129,27 +137,13 @@ class Tab:
         self.expect(f"performance.timeOrigin != {page}", True)
 
     def expect(self, code, expected):
-        found, deadline = None, time.monotonic() + 20
-        while time.monotonic() < deadline:
-            with contextlib.suppress(RuntimeError):  # The page may still be loading.
-                found = self.run(code)
-            if found == expected:
-                return
-            time.sleep(0.02)
-        raise AssertionError(f"{code} is {found}, and not {expected}")
+        wait_for(code, lambda: self.run(code), expected)
 
     def expect_texts(self, selector, expected, in_any_order=False):
         texts = f"[...document.querySelectorAll({json.dumps(selector)})].map(it => it.textContent)"
         if in_any_order:
             texts, expected = f"{texts}.sort()", sorted(expected)
         self.expect(texts, expected)
-
-    def expect_loom(self, *words_and_tallies):
-        self.expect(LOOM, list(words_and_tallies))
-
-    def click(self, label):
-        self.expect(f"!!{button(label)}", True)
-        self.run(f"{button(label)}.click()")
 
     def type(self, selector, text):
         field = f"document.querySelector({json.dumps(selector)})"
@@ -168,11 +162,9 @@ class Tab:
             self.browser.answer_to(number)
 
 
-def click_at_once(*presses):
+def run_at_once(*tabs_and_code):
     """Each tab keeps busy until the same millisecond, so it hears nothing from the others."""
-    for tab, label in presses:
-        tab.expect(f"!!{button(label)}", True)
     wait = f"while (Date.now() < {time.time() * 1000 + 200});"
-    sent = [(tab, tab.start(f"{wait} {button(label)}.click()")) for tab, label in presses]
+    sent = [(tab, tab.start(f"{wait} {code}")) for tab, code in tabs_and_code]
     for tab, number in sent:
         tab.browser.answer_to(number)

@@ -1,10 +1,8 @@
 #!/usr/bin/env python3
 """Every picture comes back after the browser's graphics restart, and nothing else changes."""
-import os
-import tempfile
 import time
 
-from chromium import Browser, serve
+from game_page import GameBrowser
 
 # Canvases are drawn by a GPU that runs in software, and go back to it however often it crashes.
 GPU = [
@@ -37,7 +35,7 @@ def finished_pictures(tab, count):
 
 def restart_graphics(tab):
     tab.run("window.wasLost = false; addEventListener('contextlost', () => wasLost = true, true)")
-    tab.browser.answer_to(tab.browser.send("Browser.crashGpuProcess"))
+    tab.browser.call("Browser.crashGpuProcess")
     tab.expect("wasLost", True)
 
 
@@ -48,34 +46,29 @@ def expect_pictures_to_come_back(tab, count):
     tab.expect("document.body.textContent", text)
 
 
-site = serve(os.environ["SITE"])
-with tempfile.TemporaryDirectory(ignore_cleanup_errors=True) as profile:
-    with Browser(profile, *GPU) as browser:
-        tab = browser.open(site)
-        for label in ["BRIDE", "BEER", "Weave it"]:
-            tab.click(label)
-        tab.expect_texts(".verdict", ["A perfect match! BRIDE × BEER weaves this swatch."])
-        expect_pictures_to_come_back(tab, 2)
-        for room in ["Free loom", "Chest"]:
-            tab.click(room)
-            expect_pictures_to_come_back(tab, 1)
-        tab.run("document.querySelector('.sample').click()")
-        expect_pictures_to_come_back(tab, 2)
-        tab.expect_texts(".sample", ["BRIDE × BEER★ Solved Ribbon No. 1"])
+with GameBrowser(*GPU) as browser:
+    tab = browser.open()
+    tab.click("BRIDE", "BEER", "Weave it")
+    tab.expect_texts(".verdict", ["A perfect match! BRIDE × BEER weaves this swatch."])
+    expect_pictures_to_come_back(tab, 2)
+    for room in ["Free loom", "Chest"]:
+        tab.click(room)
+        expect_pictures_to_come_back(tab, 1)
+    tab.run("document.querySelector('.sample').click()")
+    expect_pictures_to_come_back(tab, 2)
+    tab.expect_texts(".sample", ["BRIDE × BEER★ Solved Ribbon No. 1"])
 
-        # The rules have a picture too, and what's behind them has already come back once.
-        for label in ["Close", "Puzzle"]:
-            tab.click(label)
-        tab.run("document.querySelector('[aria-label=\"How to play\"]').click()")
-        for _ in range(2):
-            expect_pictures_to_come_back(tab, 3)
-        tab.click("Got it")
+    # The rules have a picture too, and what's behind them has already come back once.
+    tab.click("Close", "Puzzle")
+    tab.click_icon("How to play")
+    for _ in range(2):
+        expect_pictures_to_come_back(tab, 3)
+    tab.click("Got it")
 
-        # The graphics restart in the middle of a weaving, and the loom changes before they're back.
-        pictures = finished_pictures(tab, 2)
-        for label in ["DOOR", "Weave it", "BEER", "Weave it", "DOOR"]:
-            tab.click(label)
-        restart_graphics(tab)
-        tab.click("BEER")
-        finished_pictures(tab, 2)
-        tab.expect(PICTURES, pictures)
+    # The graphics restart in the middle of a weaving, and the loom changes before they're back.
+    pictures = finished_pictures(tab, 2)
+    tab.click("DOOR", "Weave it", "BEER", "Weave it", "DOOR")
+    restart_graphics(tab)
+    tab.click("BEER")
+    finished_pictures(tab, 2)
+    tab.expect(PICTURES, pictures)

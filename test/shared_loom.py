@@ -1,14 +1,10 @@
 #!/usr/bin/env python3
 """Two tabs on one swatch lose no quick key, and at most one of two moves in the same instant."""
-import os
-import tempfile
-import time
+from chromium import wait_for
+from game_page import GameBrowser, click_at_once
 
-from chromium import LOOM, Browser, click_at_once, serve
-
-site = serve(os.environ["SITE"])
-with tempfile.TemporaryDirectory(ignore_cleanup_errors=True) as profile, Browser(profile) as browser:
-    tabs = one, other = browser.open(site), browser.open(site)
+with GameBrowser() as browser:
+    tabs = one, other = browser.open(), browser.open()
 
     def expect_in_both(*loom):
         for tab in tabs:
@@ -20,11 +16,8 @@ with tempfile.TemporaryDirectory(ignore_cleanup_errors=True) as profile, Browser
         click_at_once((one, "Hint"), (other, "DOOR"))
         for tab in tabs:
             tab.wait_until_saved()
-        deadline = time.monotonic() + 20
-        while one.run(LOOM) != other.run(LOOM):
-            assert time.monotonic() < deadline, "the tabs still differ"
-            time.sleep(0.1)
-        assert one.run(LOOM) in [
+        wait_for("whether the tabs agree", lambda: one.loom() == other.loom(), True)
+        assert one.loom() in [
             ["B*____", "BEAR*", "27 of 276", "13 of 288, 4 left"],
             ["_____", "DOOR*", "276 of 276", "13 of 288, 4 left"],
             ["B*____", "DOOR*", "27 of 276", "13 of 288, 4 left"],

@@ -1,9 +1,6 @@
 #!/usr/bin/env python3
 """Undo and redo change nothing on the loom when they come with no key, as a menu's do."""
-import os
-import tempfile
-
-from chromium import LOOM, Browser, serve
+from game_page import GameBrowser
 
 
 def by_menu(tab, command):
@@ -15,22 +12,19 @@ def by_script(tab, command):
     tab.run(f"document.execCommand('{command}')")
 
 
-site = serve(os.environ["SITE"])
 for give in [by_menu, by_script]:
-    folder = tempfile.TemporaryDirectory(ignore_cleanup_errors=True)
-    with folder as profile, Browser(profile) as browser:
-        tab = browser.open(site)
+    with GameBrowser() as browser:
+        tab = browser.open()
 
         def expect_no_change(*loom):
             tab.expect_loom(*loom)
             for command in ["undo", "redo", "undo", "undo", "redo", "redo"]:
                 give(tab, command)
-                assert tab.run(LOOM) == list(loom), (give.__name__, command, tab.run(LOOM))
+                assert tab.loom() == list(loom), (give.__name__, command, tab.loom())
 
-        tab.type("#box-across-0", "b")
+        tab.type_on_loom("across", "b")
         tab.press("R")
         expect_no_change("BR___", "___R*", "9 of 276", "13 of 288")
-        tab.type("#box-across-0", "P")
-        for label in ["Skip", "WATER"]:
-            tab.click(label)
+        tab.type_on_loom("across", "P")
+        tab.click("Skip", "WATER")
         expect_no_change("WATER*", "____", "24 of 276", "288 of 288")
