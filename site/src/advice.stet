@@ -3,9 +3,6 @@ import ./pattern { Verdict }
 import ./round { Round }
 import ./words { Pair, Side, Word, capitals }
 
-// Each side, and the one that crosses it.
-const crossings = [(Side.across, Side.down), (Side.down, Side.across)]
-
 pub fn next_step(round: Round) -> Text {
   for side in Side.all {
     (one, other) = round.clash(side) else continue
@@ -14,17 +11,18 @@ pub fn next_step(round: Round) -> Text {
     return "The solid squares say that {letters} must {rule}."
   }
 
-  for (side, other) in crossings {
+  for side in Side.all {
     if round.line(side).word() is some(word) and round.ruled_out.has(side, word) {
-      reason = "no listed word {other.name} meets it at just the solid squares"
+      reason = "no listed word {side.opposite().name} meets it at just the solid squares"
       return "{capitals(word)} is a dead end: {reason}."
     }
   }
 
   if round.count([:missed, :stray]) > 0 { return flaws(round) }
   if round.attempt() is not none { return "Every square fits. Weave it!" }
-  for (done, other) in crossings {
-    if round.line(done).word() is some(word) {
+  for side in Side.all {
+    if round.line(side).word() is some(word) {
+      other = side.opposite()
       return "If it’s {capitals(word)}, which word {other.name} meets it at just the solid squares?"
     }
   }

@@ -93,7 +93,7 @@ pub fn Round.clear(edit self, side: Side) {
     letter == @revealed(Stripe { side, position })
   }
 
-  claim @line(opposite(side)) == old @line(opposite(side))
+  claim @line(side.opposite()) == old @line(side.opposite())
   claim @puzzle == old @puzzle and @clues == old @clues and @ruled_out == old @ruled_out
 
   @line_to_change(side) = Line(@puzzle.pattern.length(side))
@@ -121,10 +121,6 @@ pub spec fn Round.could_win(self) -> Bool {
   any pair in @puzzle.answers { @leads_to(pair) }
 }
 
-fn opposite(side: Side) -> Side {
-  if side == :across { :down } else { :across }
-}
-
 // Whether a stripe is solid where it crosses the other word's stripe at position `crossing`.
 spec fn Round.is_solid_at(self, stripe: Stripe, crossing: Size) -> Bool {
   match stripe.side {
@@ -141,7 +137,7 @@ pub spec fn Round.has_stripe(self, stripe: Stripe) -> Bool {
 fn Round.partners(self, stripe: Stripe) -> List<Stripe> {
   require stripe.position < @puzzle.pattern.length(stripe.side)
   claim result
-    == @stripes(opposite(stripe.side)).filter(other => @is_solid_at(stripe, other.position))
+    == @stripes(stripe.side.opposite()).filter(other => @is_solid_at(stripe, other.position))
   claim every other: Stripe {
     result.has(other)
       == (other.side != stripe.side and @has_stripe(other) and @is_solid_at(stripe, other.position))

@@ -193,7 +193,7 @@ test "on every swatch, help leads from each word of each answer to a win with th
   fresh = Round(each(all_swatches).puzzle())
   for answer in fresh.puzzle.answers {
     for side in Side.all {
-      other = opposite(side)
+      other = side.opposite()
       partners = fresh.puzzle.answers
         .filter(it => it.word(side) == answer.word(side))
         .map(it => spell(it.word(other)))

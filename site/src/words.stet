@@ -19,6 +19,12 @@ pub table Side | title: Str {
 
 Side is Json
 
+pub fn Side.opposite(self) -> Side {
+  claim result != self
+
+  if self == :across { :down } else { :across }
+}
+
 pub fn Pair.word(self, side: Side) -> [Letter] {
   match side {
     :across => @across

@@ -11,7 +11,7 @@ pub fn Round.carried(self, stripe: Stripe) -> Letter? {
   }
 
   // From a word of an answer, it's right whatever is on its own side.
-  spec from = opposite(stripe.side)
+  spec from = stripe.side.opposite()
   claim every pair in @puzzle.answers {
     if result is some(letter) and @line(from).spells(pair.word(from)) {
       pair.word(stripe.side)[stripe.position] == letter
@@ -27,7 +27,7 @@ pub fn Round.carried(self, stripe: Stripe) -> Letter? {
 fn Round.carried_search(self, side: Side) -> List<Letter?> {
   claim result.size == @puzzle.pattern.length(side)
   claim every pair in @puzzle.answers {
-    if @line(opposite(side)).spells(pair.word(opposite(side))) {
+    if @line(side.opposite()).spells(pair.word(side.opposite())) {
       every position, letter in result {
         letter == @line(side).search[position] or letter == pair.word(side)[position]
       }
@@ -43,7 +43,7 @@ fn Round.carried_search(self, side: Side) -> List<Letter?> {
 
 // Whether carrying would rule out a dead end, or else add, change or take off a letter on the loom.
 pub fn Round.can_carry_to(self, side: Side, listed: [Word]) -> Bool {
-  from = opposite(side)
+  from = side.opposite()
   if @dead_end(from, listed) is some(word) { return not @ruled_out.has(from, word) }
   if @are_stars_in_the_way(side) { return true }
   search = @carried_search(side)
@@ -53,10 +53,10 @@ pub fn Round.can_carry_to(self, side: Side, listed: [Word]) -> Bool {
 
 pub fn Round.carry_to(edit self, side: Side, listed: [Word]) {
   // From a dead end, this rules out that one word and changes no letters. It rules out no other.
-  spec found = old @dead_end(opposite(side), listed)
+  spec found = old @dead_end(side.opposite(), listed)
   claim every word: Word {
-    @ruled_out.has(opposite(side), word)
-      == ((old @ruled_out).has(opposite(side), word) or found == word)
+    @ruled_out.has(side.opposite(), word)
+      == ((old @ruled_out).has(side.opposite(), word) or found == word)
   }
 
   claim @ruled_out.words(side) == (old @ruled_out).words(side)
@@ -64,7 +64,7 @@ pub fn Round.carry_to(edit self, side: Side, listed: [Word]) {
 
   // A word of an answer stays, and so do the stars for Clear. The only letters left that don't suit
   // one of its partners are the player's own, with no star.
-  spec from = opposite(side)
+  spec from = side.opposite()
   claim @line(from) == old @line(from) and @clues == old @clues
   claim if (old self).has_winning_word(from) {
     any pair in @puzzle.answers {
@@ -73,8 +73,8 @@ pub fn Round.carry_to(edit self, side: Side, listed: [Word]) {
     }
   }
 
-  if @dead_end(opposite(side), listed) is some(word) {
-    @ruled_out.words(opposite(side)).add(word)
+  if @dead_end(side.opposite(), listed) is some(word) {
+    @ruled_out.words(side.opposite()).add(word)
     return
   }
 

@@ -8,7 +8,7 @@ pub spec fn Round.contradict(self, one: Stripe, other: Stripe) -> Bool {
     and @has_stripe(other)
     and @letter(one) is not none
     and @letter(other) is not none
-    and any crossing in 0..@puzzle.pattern.length(opposite(one.side)) {
+    and any crossing in 0..@puzzle.pattern.length(one.side.opposite()) {
       if @letter(one) == @letter(other) {
         @is_solid_at(one, crossing) != @is_solid_at(other, crossing)
       } else {
@@ -58,7 +58,7 @@ fn Round.do_clash(self, one: Stripe, other: Stripe) -> Bool {
   claim result == @contradict(one, other) and result == @contradict(other, one)
 
   (ones, others) = (@partners(one), @partners(other))
-  spec far_side = opposite(one.side)
+  spec far_side = one.side.opposite()
   spec crossings = @puzzle.pattern.length(far_side)
   prove every crossing in 0..crossings {
     partner = Stripe { side: far_side, position: crossing }

@@ -15,7 +15,7 @@ pub fn Round.pick(edit self, side: Side, word: Word, listed: [Word]) {
             == (word[one.position] == word[another.position])))
   }
 
-  claim @ruled_out.words(opposite(side)) == (old @ruled_out).words(opposite(side))
+  claim @ruled_out.words(side.opposite()) == (old @ruled_out).words(side.opposite())
 
   @line_to_change(side).pick(word)
   if @line(side).word() != word { return }

@@ -26,7 +26,7 @@ fn Round.answers_with_word(self, side: Side) -> List<Pair> {
 // Readies a side for a partner of the word on the other.
 fn Round.make_way(edit self, side: Side) {
   spec searched = old @line(side).search
-  spec from = opposite(side)
+  spec from = side.opposite()
   claim if (old self).has_winning_word(from) {
     any pair in @puzzle.answers {
       @line(from).spells(pair.word(from)) and @suits(side, @line(side).search, searched, pair)
@@ -54,7 +54,7 @@ spec fn Round.suits(self, side: Side, letters: [Letter?], searched: [Letter?], p
 
 // Whether the other side has a word of an answer, whose every partner lacks a star on this side.
 fn Round.are_stars_in_the_way(self, side: Side) -> Bool {
-  answers = @answers_with_word(opposite(side))
+  answers = @answers_with_word(side.opposite())
   not answers.is_empty() and answers.all(pair => @lacks_a_star(pair, side))
 }
 
@@ -92,7 +92,7 @@ fn Round.take_off_stars(edit self, side: Side) {
       }
   }
 
-  claim @line(opposite(side)) == old @line(opposite(side))
+  claim @line(side.opposite()) == old @line(side.opposite())
   claim @puzzle == old @puzzle and @clues == old @clues and identical(@ruled_out, old @ruled_out)
 
   @line_to_change(side).put_back()
