@@ -53,10 +53,10 @@ pub fn Round.can_carry_to(self, side: Side, listed: [Word]) -> Bool {
 
 pub fn Round.carry_to(edit self, side: Side, listed: [Word]) {
   // From a dead end, this rules out that one word and changes no letters. It rules out no other.
-  spec found = old @dead_end(side.opposite(), listed)
+  spec from = side.opposite()
+  spec found = old @dead_end(from, listed)
   claim every word: Word {
-    @ruled_out.has(side.opposite(), word)
-      == ((old @ruled_out).has(side.opposite(), word) or found == word)
+    @ruled_out.has(from, word) == ((old @ruled_out).has(from, word) or found == word)
   }
 
   claim @ruled_out.words(side) == (old @ruled_out).words(side)
@@ -64,7 +64,6 @@ pub fn Round.carry_to(edit self, side: Side, listed: [Word]) {
 
   // A word of an answer stays, and so do the stars for Clear. The only letters left that don't suit
   // one of its partners are the player's own, with no star.
-  spec from = side.opposite()
   claim @line(from) == old @line(from) and @clues == old @clues
   claim if (old self).has_winning_word(from) {
     any pair in @puzzle.answers {
@@ -73,11 +72,7 @@ pub fn Round.carry_to(edit self, side: Side, listed: [Word]) {
     }
   }
 
-  if @dead_end(side.opposite(), listed) is some(word) {
-    @ruled_out.words(side.opposite()).add(word)
-    return
-  }
-
+  if @rule_out_dead_end(side.opposite(), listed) { return }
   @make_way(side)
   search = @carried_search(side)
   for position, letter in search {

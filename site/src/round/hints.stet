@@ -15,9 +15,11 @@ fn Round.answer_to_hint(self) -> Pair {
         and every pair in @puzzle.answers { not (@has_word_of(pair) and has_all(pair, @clues)) })
   }
 
+  with_word = @answers_with_word(:across) + @answers_with_word(:down)
+  prove every pair in @puzzle.answers { with_word.has(pair) == @has_word_of(pair) }
   nearest: read Pair? = @puzzle.answers.min_by(pair => {
     misfits = @across.misfits(pair.across) + @down.misfits(pair.down)
-    (not @has_word_of(pair), misfits > 0, not has_all(pair, @clues), misfits)
+    (not with_word.has(pair), misfits > 0, not has_all(pair, @clues), misfits)
   })
 
   nearest else panic("a puzzle has answers")

@@ -30,9 +30,15 @@ pub fn Round.pick(edit self, side: Side, word: Word, listed: [Word]) {
 
 // The word on this side of the loom, if it's whole and listed, and is in no answer.
 fn Round.dead_end(self, side: Side, listed: [Word]) -> Word? {
+  claim every word: Word {
+    (result == word)
+      == (@line(side).spells(word)
+        and listed.has(word)
+        and every answer in @puzzle.answers { answer.word(side) != word })
+  }
+
   word = try @line(side).word()
-  if not listed.has(word) or @puzzle.answers.any(pair => pair.word(side) == word) { return none }
-  word
+  if listed.has(word) and @answers_with_word(side).is_empty() { word } else { none }
 }
 
 // For a puzzle that was made from these words, a dead end is one that none of them can partner.
@@ -51,6 +57,13 @@ pub proof fn a_dead_end_has_no_partner(round: Round, side: Side, word: Word, lis
         not reproduces(partner, word, pattern)
       }
     })
+}
+
+// Returns false if the word on this side isn't a dead end.
+fn Round.rule_out_dead_end(edit self, side: Side, listed: [Word]) -> Bool {
+  word = @dead_end(side, listed) else return false
+  @ruled_out.words(side).add(word)
+  true
 }
 
 // A wrong pair may hold a word of an answer. That word didn't fail, so only dead ends go.
@@ -75,9 +88,7 @@ pub fn Round.rule_out_woven(edit self, listed: [Word]) {
 
   pair = @attempt() else return
   if @puzzle.pattern.judge(pair, listed) != :different { return }
-  for side in Side.all {
-    if @dead_end(side, listed) is some(word) { @ruled_out.words(side).add(word) }
-  }
+  for side in Side.all { _ = @rule_out_dead_end(side, listed) }
 }
 
 // The words that a side's search finds, and that aren't ruled out.

@@ -7,13 +7,12 @@ pub spec fn Round.has_winning_word(self, side: Side) -> Bool {
   any pair in @puzzle.answers { @line(side).spells(pair.word(side)) }
 }
 
-fn Round.has_word_of(self, pair: Pair) -> Bool {
-  claim result == (@across.spells(pair.across) or @down.spells(pair.down))
-
-  @across.word() == pair.across or @down.word() == pair.down
+// The word on either side of the loom is this pair's.
+spec fn Round.has_word_of(self, pair: Pair) -> Bool {
+  @across.spells(pair.across) or @down.spells(pair.down)
 }
 
-// The answers that have the word on this side of the loom.
+// The answers that have the word on this side of the loom. A whole word with none can't win.
 fn Round.answers_with_word(self, side: Side) -> List<Pair> {
   claim every pair: Pair {
     result.has(pair) == (@puzzle.answers.has(pair) and @line(side).spells(pair.word(side)))
