@@ -4,15 +4,12 @@ part of round
 // An answer that the player is on the way to, or else the nearest that has the starred letters.
 // If any answers have a word that's on the loom, it's one of those.
 fn Round.answer_to_hint(self) -> Pair {
-  spec has_word = @has_winning_word(:across) or @has_winning_word(:down)
   claim @puzzle.answers.has(result)
-  claim if has_word { @has_word_of(result) }
+  claim if @has_any_winning_word() { @has_word_of(result) }
   claim if @could_win() {
     @leads_to(result)
   } else {
-    has_all(result, @clues)
-      or (has_word
-        and every pair in @puzzle.answers { not (@has_word_of(pair) and has_all(pair, @clues)) })
+    has_all(result, @clues) or @goes_against_stars()
   }
 
   with_word = @answers_with_word(:across) + @answers_with_word(:down)
@@ -44,56 +41,50 @@ fn Round.next_hint(self, answer: Pair) -> Clue? {
   clues_for(answer).first_where(clue => @letter(clue.stripe) != clue.letter)
 }
 
+// The letter is on the loom, and wasn't earlier.
+spec fn Round.has_gained(self, clue: Clue, earlier: Round) -> Bool {
+  @letter(clue.stripe) == clue.letter and earlier.letter(clue.stripe) != clue.letter
+}
+
+// The loom has a new letter of this answer, unless it already had them all.
+spec fn Round.is_hinted_from(self, answer: Pair, earlier: Round) -> Bool {
+  earlier.attempt() == answer
+    or any clue: Clue { clue.is_true_of(answer) and @has_gained(clue, earlier) }
+}
+
 pub fn Round.take_hint(edit self) {
+  spec earlier = old self
+
   // Until an answer is on the loom, a hint puts in a letter of one that wasn't there.
-  claim any pair in @puzzle.answers {
-    old @attempt() == pair or any clue: Clue {
-      clue.is_true_of(pair)
-        and @letter(clue.stripe) == clue.letter
-        and (old self).letter(clue.stripe) != clue.letter
-    }
-  }
+  claim any pair in @puzzle.answers { @is_hinted_from(pair, earlier) }
 
-  // If the loom has a word of an answer, one such word stays, and the hint is from an answer with
-  // it.
-  claim if any side: Side { (old self).has_winning_word(side) } {
+  // If the loom has a winning word, one such word stays, and the hint is from an answer with it.
+  claim if earlier.has_any_winning_word() {
     any pair in @puzzle.answers {
-      (any side: Side {
-        @line(side) == (old self).line(side) and @line(side).spells(pair.word(side))
-      })
-        and (old @attempt() == pair or any clue: Clue {
-          clue.is_true_of(pair)
-            and @letter(clue.stripe) == clue.letter
-            and (old self).letter(clue.stripe) != clue.letter
-        })
+      @is_hinted_from(pair, earlier) and any side: Side {
+        @line(side) == earlier.line(side) and @line(side).spells(pair.word(side))
+      }
     }
   }
 
-  // No star is lost. A player who has kept the starred letters gets another, unless the loom has a
-  // word of an answer, and every answer with such a word lacks one of them.
-  spec suits_stars = not ((old self).has_winning_word(:across)
-      or (old self).has_winning_word(:down))
-    or any pair in (old @puzzle).answers {
-      (old self).has_word_of(pair) and has_all(pair, old @clues)
-    }
-
-  claim every clue in old @clues { @clues.has(clue) }
-  claim if suits_stars
-      and every clue in old @clues { (old self).letter(clue.stripe) == clue.letter } {
-    (any pair in @puzzle.answers { old @attempt() == pair }) or any clue in @clues {
-      @letter(clue.stripe) == clue.letter and (old self).letter(clue.stripe) != clue.letter
-    }
+  // No star is lost. A player who has kept them all gets another, unless a winning word goes
+  // against them or the loom already had an answer.
+  spec has_kept_stars = every clue in earlier.clues { earlier.letter(clue.stripe) == clue.letter }
+  claim every clue in earlier.clues { @clues.has(clue) }
+  claim if has_kept_stars and not earlier.goes_against_stars() {
+    (any pair in @puzzle.answers { earlier.attempt() == pair })
+      or any clue in @clues { @has_gained(clue, earlier) }
   }
 
   // A player who's on the way to any answer loses no letter, and is still on the way to one.
   claim @puzzle == old @puzzle and @ruled_out == old @ruled_out
-  claim if (old self).could_win() {
+  claim if earlier.could_win() {
     @could_win() and @across.keeps(old @across) and @down.keeps(old @down)
   }
 
   answer = @answer_to_hint()
   clue = @next_hint(answer) else return
-  prove if suits_stars and not @could_win() { has_all(answer, @clues) }
+  prove if not @goes_against_stars() and not @could_win() { has_all(answer, @clues) }
   prove if @could_win() { @letter(clue.stripe) is none }
   @make_way(clue.stripe.side)
 
@@ -101,5 +92,5 @@ pub fn Round.take_hint(edit self) {
   if has_all(answer, @clues) and not @clues.has(clue) { @clues.push(clue) }
   @line_to_change(clue.stripe.side).put_back()
   @write(clue.stripe, clue.letter)
-  prove if (old self).could_win() { @leads_to(answer) }
+  prove if earlier.could_win() { @leads_to(answer) }
 }

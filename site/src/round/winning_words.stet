@@ -7,9 +7,19 @@ pub spec fn Round.has_winning_word(self, side: Side) -> Bool {
   any pair in @puzzle.answers { @line(side).spells(pair.word(side)) }
 }
 
+spec fn Round.has_any_winning_word(self) -> Bool {
+  @has_winning_word(:across) or @has_winning_word(:down)
+}
+
 // The word on either side of the loom is this pair's.
 spec fn Round.has_word_of(self, pair: Pair) -> Bool {
   @across.spells(pair.across) or @down.spells(pair.down)
+}
+
+// The loom has a winning word, and every answer with such a word lacks one of the stars.
+spec fn Round.goes_against_stars(self) -> Bool {
+  @has_any_winning_word()
+    and every pair in @puzzle.answers { not (@has_word_of(pair) and has_all(pair, @clues)) }
 }
 
 // The answers that have the word on this side of the loom. A whole word with none can't win.
