@@ -25,7 +25,7 @@ def button(label):
 # Each side's letters, with _ for an empty box and * after a starred one, and then the tallies.
 LOOM = """{
     const all = (selector, within = document) => [...within.querySelectorAll(selector)]
-    const letter = it => (it.value || '_') + (it.closest('.revealed') ? '*' : '')
+    const letter = it => (it.value || '_') + (it.closest('.starred') ? '*' : '')
     all('.boxes').map(side => all('input', side).map(letter).join(''))
         .concat(all('.tally').map(it => it.textContent))
 }"""

@@ -27,7 +27,8 @@ pub fn next_step(round: Round) -> Text {
     }
   }
 
-  "Try a word from the {round.puzzle.clue.stripe.side.title} list, or type in the boxes to search."
+  revealed_side = round.puzzle.revealed.stripe.side
+  "Try a word from the {revealed_side.title} list, or type in the boxes to search."
 }
 
 pub fn explain(verdict: Verdict, round: Round, attempt: Pair, listed: [Word]) -> Text {

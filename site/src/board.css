@@ -42,7 +42,7 @@ input::placeholder { color: var(--foreground); opacity: 0.4; font-weight: normal
 input.dyed { border-color: rgb(128 128 128 / 0.5); background: var(--dye); color: white; }
 input.pale { color: black; }
 
-.revealed::after {
+.starred::after {
   content: "★";
   position: absolute;
   top: -0.35rem;

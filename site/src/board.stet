@@ -37,7 +37,7 @@ view LetterBox(stripe: Stripe) {
   live letter = game.round.letter(stripe)
   live dye = @letter?.dye else rgb(0, 0, 0)
 
-  <span class="box" class.revealed={@letter is not none and @letter == game.round.revealed(stripe)}>
+  <span class="box" class.starred={@letter is not none and @letter == game.round.star_at(stripe)}>
     <input
       id="box-{stripe.side.name}-{stripe.position}"
       aria-label={stripe.title()}

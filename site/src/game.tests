@@ -11,7 +11,7 @@ test "an unfinished swatch comes back with its hints, its picked word and its se
   type_word(tab, "Across", "z")
   tab.reload()
   tab.type("Swatch", "No. 1")
-  expect both_words(tab) == "B____ BEAR" and tab.count(css(".revealed")) == 3
+  expect both_words(tab) == "B____ BEAR" and tab.count(css(".starred")) == 3
   expect tab.texts(css(".tally")) == ["27 of 276", "3 of 288, 1 left"]
   tab.click("BEAR, ruled out")
   expect both_words(tab) == "B____ B__R"
@@ -30,7 +30,7 @@ test "a solved swatch comes back with no verdict, and Start over leaves its win 
   expect both_words(tab) == "BRIDE BEER" and tab.is_visible("Every square fits. Weave it!")
   tab.click("Start over")
   tab.reload()
-  expect both_words(tab) == "_____ ___R" and tab.count(css(".revealed")) == 1
+  expect both_words(tab) == "_____ ___R" and tab.count(css(".starred")) == 1
   expect tab.is_disabled("Start over") and tab.texts(css(".score")) == ["1 of 50 solved"]
   tab.click("Chest (1)")
   expect tab.texts(css(".sample")) == ["BRIDE × BEER ★ Solved Ribbon No. 1"]
@@ -112,7 +112,7 @@ test "a swatch whose save is damaged or breaks the rules opens fresh, and no oth
     expect whole.contains(part)
     tab.store_file("rounds/ribbon-1", whole.replace(part, damaged).bytes)
     tab.reload()
-    expect both_words(tab) == "_____ ___R" and tab.count(css(".revealed")) == 1
+    expect both_words(tab) == "_____ ___R" and tab.count(css(".starred")) == 1
   }
 
   tab.click("Skip")
@@ -197,7 +197,7 @@ fn link_to_open_swatch(tab: BrowserTab) -> Text {
 // The letters, the number of stars, the picked words and what the searches found.
 fn look_of_loom(tab: BrowserTab) -> Text {
   lists = tab.texts(css(".tally, .words [aria-pressed=true], .words button:last-of-type"))
-  "{both_words(tab)}, {tab.count(css(".revealed"))} stars, {lists.join(", ")}"
+  "{both_words(tab)}, {tab.count(css(".starred"))} stars, {lists.join(", ")}"
 }
 
 test "whatever is done and however it's left, each swatch opens as it was" {
@@ -213,7 +213,7 @@ test "whatever is done and however it's left, each swatch opens as it was" {
     if left.get(link_to_open_swatch(tab)) is some(look) {
       expect look_of_loom(tab) == look
     } else {
-      expect both_words(tab).replace("_", "").trim().size == 1 and tab.count(css(".revealed")) == 1
+      expect both_words(tab).replace("_", "").trim().size == 1 and tab.count(css(".starred")) == 1
     }
 
     // Opening a swatch adds nothing to the chest.

@@ -4,7 +4,7 @@ import icons { Icon }
 import widgets/dialog
 import ./paint { keep_painted }
 import ./pattern { Pattern }
-import ./puzzle { Puzzle, clues_for }
+import ./puzzle { Puzzle, placed_letters }
 import ./round { Round }
 import ./swatch_picture { canvas_size, paint_swatch }
 import ./words { Side, read_pair }
@@ -81,7 +81,8 @@ fn example_round() -> Round {
   shown = read_pair("wool", "owl") else panic("not a pair")
   other = read_pair("foot", "oft") else panic("not a pair")
   listed = [shown.across, shown.down, other.across, other.down]
-  var round = Round(Puzzle.of(Pattern.of(shown), clues_for(shown), listed) else panic("no puzzle"))
+  var round =
+    Round(Puzzle.of(Pattern.of(shown), placed_letters(shown), listed) else panic("no puzzle"))
   round.pick(:across, shown.across, listed)
   round.pick(:down, shown.down, listed)
   round

@@ -15,7 +15,7 @@ fn loom_of(round: Round) -> Loom {
   Loom {
     letters: Side.all.map(side => text_of(round.line(side).letters)),
     search: Side.all.map(side => text_of(round.line(side).search)),
-    stars: Side.all.map(side => text_of(round.stripes(side).map(it => round.revealed(it)))),
+    stars: Side.all.map(side => text_of(round.stripes(side).map(it => round.star_at(it)))),
   }
 }
 

@@ -63,7 +63,7 @@ pub fn stars(tab: BrowserTab) -> Text {
   var starred = ""
   for side in ["Across", "Down"] {
     for i, letter in boxes(tab, side).bytes {
-      is_starred = tab.count(css(".revealed #box-{side.lower_ascii()}-{i}")) == 1
+      is_starred = tab.count(css(".starred #box-{side.lower_ascii()}-{i}")) == 1
       if is_starred { starred.push_char(Char(letter)) }
     }
   }

@@ -12,12 +12,13 @@ pub data Stripe { side: Side, position: Size }
 
 pub fn Stripe.title(self) -> Text { "{@side.title} letter {@position + 1}" }
 
-pub data Clue { stripe: Stripe, letter: Letter }
+// A letter in its place. A puzzle reveals one, and each hint gives another.
+pub data PlacedLetter { stripe: Stripe, letter: Letter }
 
 Stripe is Json
-Clue is Json
+PlacedLetter is Json
 
-pub fn Clue.is_true_of(self, pair: Pair) -> Bool {
+pub fn PlacedLetter.is_true_of(self, pair: Pair) -> Bool {
   spec word = if @stripe.side == :across { pair.across } else { pair.down }
   claim result == (@stripe.position < word.size and word[@stripe.position] == @letter)
 
@@ -25,52 +26,53 @@ pub fn Clue.is_true_of(self, pair: Pair) -> Bool {
 }
 
 // All the letters of a pair that could be revealed, starting with the first of each word.
-pub fn clues_for(pair: Pair) -> List<Clue> {
-  claim every clue: Clue { result.has(clue) == clue.is_true_of(pair) }
+pub fn placed_letters(pair: Pair) -> List<PlacedLetter> {
+  claim every placed: PlacedLetter { result.has(placed) == placed.is_true_of(pair) }
 
-  var clues = List<Clue>()
+  var letters = List<PlacedLetter>()
   for sides_done, side in Side.all {
-    invariant every clue: Clue {
-      clues.has(clue) == (clue.is_true_of(pair) and Int(clue.stripe.side) < sides_done)
+    invariant every placed: PlacedLetter {
+      letters.has(placed) == (placed.is_true_of(pair) and Int(placed.stripe.side) < sides_done)
     }
 
     for position, letter in pair.word(side) {
-      clues.push(Clue { stripe: Stripe { side, position }, letter })
+      letters.push(PlacedLetter { stripe: Stripe { side, position }, letter })
     }
   }
 
-  clues.sorted_by(clue => clue.stripe.position)
+  letters.sorted_by(placed => placed.stripe.position)
 }
 
 pub type Puzzle {
   pub readonly pattern: Pattern,
   pub readonly answers: List<Pair>,
-  pub readonly clue: Clue,
+  pub readonly revealed: PlacedLetter,
 }
   // Every answer makes the pattern, and there are few of them.
   claim every pair in @answers { reproduces(pair.across, pair.down, @pattern) }
   claim @answers.size <= most_answers
   // The revealed letter rules out at least one of them.
-  claim any pair in @answers { not @clue.is_true_of(pair) }
+  claim any pair in @answers { not @revealed.is_true_of(pair) }
   // A player who trusts the revealed letter can still win.
-  claim any pair in @answers { @clue.is_true_of(pair) }
+  claim any pair in @answers { @revealed.is_true_of(pair) }
 
-pub spec fn left_by(clue: Clue, answers: [Pair]) -> Int {
-  answers.count(pair => clue.is_true_of(pair))
+pub spec fn left_by(placed: PlacedLetter, answers: [Pair]) -> Int {
+  answers.count(pair => placed.is_true_of(pair))
 }
 
-// `clues` are the letters of one answer, and this reveals the first of those that leave the fewest
-// answers. It returns none if too many pairs make the pattern, or if no clue narrows them.
-pub fn Puzzle.of(pattern: Pattern, clues: [Clue], listed: [Word]) -> Puzzle? {
-  // The puzzle has the pattern that it was given, all of that pattern's answers and the best clue.
+// `choices` are the letters of one answer, and this reveals the first of those that leave the
+// fewest answers. It returns none if too many pairs make the pattern, or if no letter narrows them.
+pub fn Puzzle.of(pattern: Pattern, choices: [PlacedLetter], listed: [Word]) -> Puzzle? {
+  // The puzzle has the pattern that it was given, all of that pattern's answers and the best
+  // letter.
   claim if result is some(puzzle) {
     puzzle.pattern == pattern
       and every pair: Pair { puzzle.answers.has(pair) == is_answer(pair, pattern, listed) }
   }
 
   claim if result is some(puzzle) {
-    clues.has(puzzle.clue) and every other in clues {
-      left_by(puzzle.clue, puzzle.answers) <= left_by(other, puzzle.answers)
+    choices.has(puzzle.revealed) and every other in choices {
+      left_by(puzzle.revealed, puzzle.answers) <= left_by(other, puzzle.answers)
     }
   }
 
@@ -78,23 +80,23 @@ pub fn Puzzle.of(pattern: Pattern, clues: [Clue], listed: [Word]) -> Puzzle? {
   claim if pattern.answers(listed) returns found {
     (result is not none)
       == (found.size <= most_answers
-        and (every choice in clues { left_by(choice, found) > 0 })
-        and (any choice in clues { left_by(choice, found) < found.size }))
+        and (every choice in choices { left_by(choice, found) > 0 })
+        and (any choice in choices { left_by(choice, found) < found.size }))
   }
 
   answers = pattern.answers(listed)
   if answers.size > most_answers { return none }
-  clue = try clues.min_by(choice => answers.count(pair => choice.is_true_of(pair)))
-  if answers.all(pair => clue.is_true_of(pair)) { return none }
-  if not answers.any(pair => clue.is_true_of(pair)) { return none }
-  Puzzle { pattern, answers, clue }
+  revealed = try choices.min_by(choice => answers.count(pair => choice.is_true_of(pair)))
+  if answers.all(pair => revealed.is_true_of(pair)) { return none }
+  if not answers.any(pair => revealed.is_true_of(pair)) { return none }
+  Puzzle { pattern, answers, revealed }
 }
 
-pub fn Puzzle.answers_with_clue(self) -> List<Pair> {
+pub fn Puzzle.answers_with_revealed(self) -> List<Pair> {
   claim 1 <= result.size < @answers.size
   claim every pair: Pair {
-    result.has(pair) == (@answers.has(pair) and @clue.is_true_of(pair))
+    result.has(pair) == (@answers.has(pair) and @revealed.is_true_of(pair))
   }
 
-  @answers.filter(pair => @clue.is_true_of(pair))
+  @answers.filter(pair => @revealed.is_true_of(pair))
 }

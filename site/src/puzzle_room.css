@@ -9,7 +9,7 @@
 
 .brief { grid-area: brief; display: grid; gap: 0.15rem; }
 .brief > * { margin: 0; }
-.clue b { color: var(--gold); }
+.revealed-letter b { color: var(--gold); }
 
 .loom { grid-area: loom; display: flex; flex-direction: column; gap: 0.6rem; }
 

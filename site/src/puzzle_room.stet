@@ -47,10 +47,10 @@ view Brief() {
     <SwatchPicker/>
     <h2>"Which two words weave this swatch?"</h2>
     <p>"A square is solid where the letter across is the same as the letter down."</p>
-    <p class="clue">
+    <p class="revealed-letter">
       "{@puzzle.answers.size} listed pairs make this pattern. "
-      <b>"★ {@puzzle.clue.stripe.title()} is {@puzzle.clue.letter.capital()}"</b>
-      " in {@puzzle.answers_with_clue().size} of them."
+      <b>"★ {@puzzle.revealed.stripe.title()} is {@puzzle.revealed.letter.capital()}"</b>
+      " in {@puzzle.answers_with_revealed().size} of them."
     </p>
   </div>
 }

@@ -8,7 +8,7 @@ with test_tabs
 test "picking a pair that fits wins, and hangs up its cloth" {
   set_time_limit(120s)
   tab = open_game()
-  expect tab.texts(css(".clue"))
+  expect tab.texts(css(".revealed-letter"))
     == ["2 listed pairs make this pattern. ★ Down letter 4 is R in 1 of them."]
   tab.click("BEER")
   expect tab.is_disabled("Weave it")
@@ -99,7 +99,7 @@ test "one word's letters show faintly in the other, and Carry over searches for 
   expect tab.is_disabled("Carry over to the word across")
 }
 
-test "Carry over leaves a revealed letter alone, from a word that's in no answer" {
+test "Carry over leaves a star alone, from a word that's in no answer" {
   set_time_limit(120s)
   tab = open_game()
   type_word(tab, "Across", "plane")
@@ -114,7 +114,7 @@ test "a hint puts back a wrong word and outlasts Clear, and hints stop at an ans
   tab.click("Hint")
   expect boxes(tab, "Across") == "B____"
   tab.click("Clear across")
-  expect boxes(tab, "Across") == "B____" and tab.count(css(".revealed")) == 2
+  expect boxes(tab, "Across") == "B____" and tab.count(css(".starred")) == 2
   for _ in 0..7 { tab.click("Hint") }
   expect (boxes(tab, "Across"), boxes(tab, "Down")) == ("BRIDE", "BEER") and tab.is_disabled("Hint")
 }
@@ -128,7 +128,7 @@ test "a hint finishes the answer that the player is spelling, where two have the
   type_word(tab, "Down", "gian")
   tab.click("Hint")
   expect (boxes(tab, "Across"), boxes(tab, "Down")) == ("MITTEN", "GIANT")
-  expect tab.count(css(".revealed")) == 2
+  expect tab.count(css(".starred")) == 2
 }
 
 test "a hint finishes an answer that lacks the revealed letter, and Clear still goes back to that" {
@@ -172,7 +172,7 @@ test "of two words from different answers, a hint keeps the one whose answer has
   tab = open_game()
   for button in ["PLUME", "BEER", "Hint"] { tab.click(button) }
   expect both_words(tab) == "B____ BEER" and tallies(tab)[0] == "27 of 276"
-  expect stars(tab) == "BR" and tab.count(css(".side-across .revealed")) == 1
+  expect stars(tab) == "BR" and tab.count(css(".side-across .starred")) == 1
 }
 
 test "Carry over from a word with several partners finds them all, and a win names the others" {

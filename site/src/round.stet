@@ -4,7 +4,7 @@ import json { Json }
 import ./letters { Letter }
 import ./line { Line, SavedLine }
 import ./pattern { Pattern, is_answer, reproduces }
-import ./puzzle { Clue, Puzzle, Stripe, clues_for }
+import ./puzzle { PlacedLetter, Puzzle, Stripe, placed_letters }
 import ./ruled_out { RuledOut }
 import ./words { Pair, Side, Word }
 
@@ -13,7 +13,9 @@ part round/winning_words, round/carrying, round/hints
 
 pub type Round {
   pub readonly puzzle: Puzzle,
-  pub readonly clues: List<Clue>,
+  // A star is a letter that's shown with a ★. The first is the puzzle's revealed letter, and hints
+  // add the rest.
+  pub readonly stars: List<PlacedLetter>,
   pub readonly ruled_out: RuledOut = RuledOut {},
   across: Line,
   down: Line,
@@ -21,29 +23,29 @@ pub type Round {
   // There's one box for each stripe.
   claim @across.letters.size == @puzzle.pattern.length(:across)
   claim @down.letters.size == @puzzle.pattern.length(:down)
-  // The starred letters include the revealed one, and are all true of one and the same answer.
-  claim @clues.has(@puzzle.clue)
-  claim any pair in @puzzle.answers { has_all(pair, @clues) }
+  // The stars include the revealed letter, and are all true of one and the same answer.
+  claim @stars.has(@puzzle.revealed)
+  claim any pair in @puzzle.answers { has_all(pair, @stars) }
   // No word of an answer is ruled out, and no move brings a ruled-out word back.
   claim every pair in @puzzle.answers { @ruled_out.spares(pair) }
   claim every method except [line_to_change] { @ruled_out.keeps(old @ruled_out) }
 
-fn has_all(pair: Pair, clues: [Clue]) -> Bool { clues.all(clue => clue.is_true_of(pair)) }
+fn has_all(pair: Pair, stars: [PlacedLetter]) -> Bool { stars.all(star => star.is_true_of(pair)) }
 
 pub fn Round.new(puzzle: Puzzle) -> Round {
   // The player starts with the one revealed letter, and no other.
-  claim result.puzzle == puzzle and result.clues == [puzzle.clue]
+  claim result.puzzle == puzzle and result.stars == [puzzle.revealed]
   claim result.ruled_out == RuledOut {}
   claim every stripe: Stripe {
     if result.has_stripe(stripe) {
       result.letter(stripe)
-        == if stripe == puzzle.clue.stripe { some(puzzle.clue.letter) } else { none }
+        == if stripe == puzzle.revealed.stripe { some(puzzle.revealed.letter) } else { none }
     }
   }
 
   var round = Round {
     puzzle,
-    clues: [puzzle.clue],
+    stars: [puzzle.revealed],
     across: Line(puzzle.pattern.length(:across)),
     down: Line(puzzle.pattern.length(:down)),
   }
@@ -76,28 +78,28 @@ pub fn Round.stripes(self, side: Side) -> List<Stripe> {
 
 pub fn Round.letter(self, stripe: Stripe) -> Letter? { @line(stripe.side).letters[stripe.position] }
 
-pub fn Round.revealed(self, stripe: Stripe) -> Letter? {
-  @clues.first_where(clue => clue.stripe == stripe)?.letter
+pub fn Round.star_at(self, stripe: Stripe) -> Letter? {
+  @stars.first_where(star => star.stripe == stripe)?.letter
 }
 
-// Even a revealed letter can be written over, since a pair that lacks it may still win.
+// Even a star can be written over, since a pair that lacks it may still win.
 pub fn Round.write(edit self, stripe: Stripe, letter: Letter?) {
   claim @ruled_out == old @ruled_out
 
   @line_to_change(stripe.side).write(stripe.position, letter)
 }
 
-// This leaves just the revealed letters.
+// This leaves just the side's stars, including any that had been written over or taken off.
 pub fn Round.clear(edit self, side: Side) {
   claim every position, letter in @line(side).letters {
-    letter == @revealed(Stripe { side, position })
+    letter == @star_at(Stripe { side, position })
   }
 
   claim @line(side.opposite()) == old @line(side.opposite())
-  claim @puzzle == old @puzzle and @clues == old @clues and @ruled_out == old @ruled_out
+  claim @puzzle == old @puzzle and @stars == old @stars and @ruled_out == old @ruled_out
 
   @line_to_change(side) = Line(@puzzle.pattern.length(side))
-  for stripe in @stripes(side) { @write(stripe, @revealed(stripe)) }
+  for stripe in @stripes(side) { @write(stripe, @star_at(stripe)) }
 }
 
 pub fn Round.attempt(self) -> Pair? {

@@ -1,5 +1,5 @@
 import ./pattern { Pattern }
-import ./puzzle { clues_for }
+import ./puzzle { placed_letters }
 import ./samples { pair, word }
 import ./swatches { Swatch, all_swatches }
 import ./vocabulary
@@ -12,7 +12,7 @@ fn few_words() -> List<Word> {
 // The pattern is SPOOL × LOOM's, and the revealed letter is the P.
 pub fn sample_round() -> Round {
   source = pair("spool", "loom")
-  Round(Puzzle.of(Pattern.of(source), clues_for(source), few_words()) else panic("no puzzle"))
+  Round(Puzzle.of(Pattern.of(source), placed_letters(source), few_words()) else panic("no puzzle"))
 }
 
 pub fn on_loom(round: Round) -> Text {
@@ -132,7 +132,7 @@ test "whatever the player has done, hints lead to a win" (moves: List<Move>) {
   while not sample_answers.any(answer => fits(on_loom(round), answer)) {
     round.take_hint()
     hints += 1
-    expect hints <= 9 and round.clues.all(clue => clue.is_true_of(pair("spool", "loom")))
+    expect hints <= 9 and round.stars.all(star => star.is_true_of(pair("spool", "loom")))
   }
 
   letters = on_loom(round)
@@ -168,15 +168,15 @@ test "from any part of any answer, hints fill in just the blanks" (
   set_time_limit(120s)
   var round = Round(swatch.puzzle())
   answers = copy round.puzzle.answers
-  var kept = List<Clue>(), hints_needed = 0
-  for i, clue in clues_for(answers[which % answers.size]) {
+  var kept = List<PlacedLetter>(), hints_needed = 0
+  for i, placed in placed_letters(answers[which % answers.size]) {
     is_blank = (blanks >> i) & 1 == 1
-    round.write(clue.stripe, if is_blank { none } else { clue.letter })
-    if is_blank { hints_needed += 1 } else { kept.push(clue) }
+    round.write(placed.stripe, if is_blank { none } else { placed.letter })
+    if is_blank { hints_needed += 1 } else { kept.push(placed) }
   }
 
   for _ in 0..hints_needed { round.take_hint() }
-  expect kept.all(clue => round.letter(clue.stripe) == clue.letter)
+  expect kept.all(placed => round.letter(placed.stripe) == placed.letter)
   expect round.attempt() is some(found) and answers.has(found)
 }
 

@@ -308,7 +308,7 @@ test "an old save opens as it was left, and putting its word back rules nothing 
   tab = open_game()
   tab.store_file("rounds/ribbon-1", old_save.bytes)
   tab.reload()
-  expect both_words(tab) == "B____ BEAR" and tab.count(css(".revealed")) == 3
+  expect both_words(tab) == "B____ BEAR" and tab.count(css(".starred")) == 3
   expect tallies(tab) == ["27 of 276", "3 of 288"] and struck(tab) == ""
   pick(tab, "BEAR")
   expect both_words(tab) == "B____ B__R" and struck(tab) == ""

@@ -35,7 +35,7 @@ test "another size has its own swatches, and pressing the same size loses nothin
   tab = open_game()
   tab.click("Scarf")
   expect (boxes(tab, "Across"), boxes(tab, "Down")) == ("______", "Q____")
-  expect tab.texts(css(".clue"))
+  expect tab.texts(css(".revealed-letter"))
     == ["4 listed pairs make this pattern. ★ Down letter 1 is Q in 1 of them."]
   tab.click("QUILL")
   tab.click("Scarf")

@@ -2,7 +2,7 @@
 import json { Json }
 import random
 import ./pattern { Pattern }
-import ./puzzle { Puzzle, clues_for }
+import ./puzzle { Puzzle, placed_letters }
 import ./vocabulary
 import ./words { Pair }
 
@@ -43,9 +43,9 @@ pub fn Swatch.puzzle(self) -> Puzzle {
 
     // A pattern belongs to the swatch that was dealt its first answer, so none comes up twice.
     if answers.first() != source { continue }
-    var clues = clues_for(answers[rng.below(answers.size)])
-    rng.shuffle(edit clues)
-    if Puzzle.of(pattern, clues, vocabulary.listed) is some(found) { return found }
+    var choices = placed_letters(answers[rng.below(answers.size)])
+    rng.shuffle(edit choices)
+    if Puzzle.of(pattern, choices, vocabulary.listed) is some(found) { return found }
   }
 
   panic("the vocabulary is too small for this many swatches")

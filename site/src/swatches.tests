@@ -37,10 +37,10 @@ test "every swatch is a different puzzle, with few answers and a letter that nar
 
     answers = pairs_that_weave(rows)
     expect puzzle.answers.map(pair => (spell(pair.across), spell(pair.down))) == answers
-    stripe = puzzle.clue.stripe
+    stripe = puzzle.revealed.stripe
     left = answers.count(((across, down)) => {
       word = if stripe.side == :across { across } else { down }
-      word[stripe.position] == puzzle.clue.letter.name[0]
+      word[stripe.position] == puzzle.revealed.letter.name[0]
     })
 
     expect 1 <= left < answers.size <= 6
@@ -53,7 +53,7 @@ test "every swatch is a different puzzle, with few answers and a letter that nar
 // would deal the swatches afresh, and this test is here to say so.
 test "a number always gives the same swatch" {
   firsts =
-    Level.all.map(level => Swatch { level, number: 1 }.puzzle().answers_with_clue()[0].title())
+    Level.all.map(level => Swatch { level, number: 1 }.puzzle().answers_with_revealed()[0].title())
   expect firsts == ["BRIDE × BEER", "SCROLL × QUILL", "PILGRIM × TAILOR", "SQUIRREL × CRUMBLE"]
 }
 
@@ -63,8 +63,8 @@ const dealt: Str = embed "swatches_dealt.txt"
 
 fn summary(swatch: Swatch) -> Text {
   puzzle = swatch.puzzle()
-  clue = "{puzzle.clue.stripe.title()} is {puzzle.clue.letter.capital()}"
-  "{swatch.level.name} {swatch.number}: {clue}, {puzzle.answers_with_clue()[0].title()}"
+  revealed = "{puzzle.revealed.stripe.title()} is {puzzle.revealed.letter.capital()}"
+  "{swatch.level.name} {swatch.number}: {revealed}, {puzzle.answers_with_revealed()[0].title()}"
 }
 
 test "all 200 swatches are the ones that were first dealt" {

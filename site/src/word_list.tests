@@ -6,7 +6,7 @@ with test_tabs
 const hide = "Hide ruled-out words"
 const none_left = "Every word with those letters is ruled out."
 
-test "typed letters narrow a list, and Clear goes back to the revealed one" {
+test "typed letters narrow a list, and Clear goes back to the revealed letter" {
   set_time_limit(120s)
   tab = open_game()
   ending_in_r = "BEAR BEER BOAR DEER DOOR DYER FAIR HOUR MOOR PEAR PIER STAR YEAR"

@@ -23,7 +23,7 @@ pub fn Round.carried(self, stripe: Stripe) -> Letter? {
   if letters.all(letter => letter == first) { first } else { none }
 }
 
-// The search that one side would have with its carried letters. A revealed letter isn't replaced.
+// The search that one side would have with its carried letters. A star isn't replaced.
 fn Round.carried_search(self, side: Side) -> List<Letter?> {
   claim result.size == @puzzle.pattern.length(side)
   claim every pair in @puzzle.answers {
@@ -36,7 +36,7 @@ fn Round.carried_search(self, side: Side) -> List<Letter?> {
 
   @stripes(side).map(stripe => {
     typed = @line(side).search[stripe.position]
-    if typed is not none and typed == @revealed(stripe) { return typed }
+    if typed is not none and typed == @star_at(stripe) { return typed }
     if @carried(stripe) is some(letter) { some(letter) } else { typed }
   })
 }
@@ -64,7 +64,7 @@ pub fn Round.carry_to(edit self, side: Side, listed: [Word]) {
 
   // A word of an answer stays, and so do the stars for Clear. The only letters left that don't suit
   // one of its partners are the player's own, with no star.
-  claim @line(from) == old @line(from) and @clues == old @clues
+  claim @line(from) == old @line(from) and @stars == old @stars
   claim if (old self).has_winning_word(from) {
     any pair in @puzzle.answers {
       @line(from).spells(pair.word(from))

@@ -1,7 +1,7 @@
 // Which answer a hint comes from, and which of its letters it puts on the loom.
 part of round
 
-// An answer that the player is on the way to, or else the nearest that has the starred letters.
+// An answer that the player is on the way to, or else the nearest that has the stars.
 // If any answers have a word that's on the loom, it's one of those.
 fn Round.answer_to_hint(self) -> Pair {
   claim @puzzle.answers.has(result)
@@ -9,47 +9,47 @@ fn Round.answer_to_hint(self) -> Pair {
   claim if @could_win() {
     @leads_to(result)
   } else {
-    has_all(result, @clues) or @goes_against_stars()
+    has_all(result, @stars) or @goes_against_stars()
   }
 
   with_word = @answers_with_word(:across) + @answers_with_word(:down)
   prove every pair in @puzzle.answers { with_word.has(pair) == @has_word_of(pair) }
   nearest: read Pair? = @puzzle.answers.min_by(pair => {
     misfits = @across.misfits(pair.across) + @down.misfits(pair.down)
-    (not with_word.has(pair), misfits > 0, not has_all(pair, @clues), misfits)
+    (not with_word.has(pair), misfits > 0, not has_all(pair, @stars), misfits)
   })
 
   nearest else panic("a puzzle has answers")
 }
 
-fn Round.next_hint(self, answer: Pair) -> Clue? {
+fn Round.next_hint(self, answer: Pair) -> PlacedLetter? {
   proved require @puzzle.answers.has(answer)
-  claim if result is some(clue) {
-    clue.is_true_of(answer) and @letter(clue.stripe) != clue.letter
+  claim if result is some(hint) {
+    hint.is_true_of(answer) and @letter(hint.stripe) != hint.letter
   } else {
     @across.spells(answer.across) and @down.spells(answer.down)
   }
 
   prove every position, letter in answer.across {
-    clues_for(answer).has(Clue { stripe: Stripe { side: :across, position }, letter })
+    placed_letters(answer).has(PlacedLetter { stripe: Stripe { side: :across, position }, letter })
   }
 
   prove every position, letter in answer.down {
-    clues_for(answer).has(Clue { stripe: Stripe { side: :down, position }, letter })
+    placed_letters(answer).has(PlacedLetter { stripe: Stripe { side: :down, position }, letter })
   }
 
-  clues_for(answer).first_where(clue => @letter(clue.stripe) != clue.letter)
+  placed_letters(answer).first_where(placed => @letter(placed.stripe) != placed.letter)
 }
 
 // The letter is on the loom, and wasn't earlier.
-spec fn Round.has_gained(self, clue: Clue, earlier: Round) -> Bool {
-  @letter(clue.stripe) == clue.letter and earlier.letter(clue.stripe) != clue.letter
+spec fn Round.has_gained(self, placed: PlacedLetter, earlier: Round) -> Bool {
+  @letter(placed.stripe) == placed.letter and earlier.letter(placed.stripe) != placed.letter
 }
 
 // The loom has a new letter of this answer, unless it already had them all.
 spec fn Round.is_hinted_from(self, answer: Pair, earlier: Round) -> Bool {
   earlier.attempt() == answer
-    or any clue: Clue { clue.is_true_of(answer) and @has_gained(clue, earlier) }
+    or any placed: PlacedLetter { placed.is_true_of(answer) and @has_gained(placed, earlier) }
 }
 
 pub fn Round.take_hint(edit self) {
@@ -69,11 +69,11 @@ pub fn Round.take_hint(edit self) {
 
   // No star is lost. A player who has kept them all gets another, unless a winning word goes
   // against them or the loom already had an answer.
-  spec has_kept_stars = every clue in earlier.clues { earlier.letter(clue.stripe) == clue.letter }
-  claim every clue in earlier.clues { @clues.has(clue) }
+  spec has_kept_stars = every star in earlier.stars { earlier.letter(star.stripe) == star.letter }
+  claim every star in earlier.stars { @stars.has(star) }
   claim if has_kept_stars and not earlier.goes_against_stars() {
     (any pair in @puzzle.answers { earlier.attempt() == pair })
-      or any clue in @clues { @has_gained(clue, earlier) }
+      or any star in @stars { @has_gained(star, earlier) }
   }
 
   // A player who's on the way to any answer loses no letter, and is still on the way to one.
@@ -83,14 +83,14 @@ pub fn Round.take_hint(edit self) {
   }
 
   answer = @answer_to_hint()
-  clue = @next_hint(answer) else return
-  prove if not @goes_against_stars() and not @could_win() { has_all(answer, @clues) }
-  prove if @could_win() { @letter(clue.stripe) is none }
-  @make_way(clue.stripe.side)
+  hint = @next_hint(answer) else return
+  prove if not @goes_against_stars() and not @could_win() { has_all(answer, @stars) }
+  prove if @could_win() { @letter(hint.stripe) is none }
+  @make_way(hint.stripe.side)
 
-  // Clear goes back to the starred letters, so a hint that's at odds with them gets no star.
-  if has_all(answer, @clues) and not @clues.has(clue) { @clues.push(clue) }
-  @line_to_change(clue.stripe.side).put_back()
-  @write(clue.stripe, clue.letter)
+  // Clear goes back to the stars, so a hint that's at odds with them gets no star.
+  if has_all(answer, @stars) and not @stars.has(hint) { @stars.push(hint) }
+  @line_to_change(hint.stripe.side).put_back()
+  @write(hint.stripe, hint.letter)
   prove if earlier.could_win() { @leads_to(answer) }
 }

@@ -3,16 +3,17 @@ part of round
 
 // A round as the browser keeps it. The puzzle is left out, since it's worked out from its number.
 pub data SavedRound {
-  clues: List<Clue>,
+  stars: List<PlacedLetter>,
   across: SavedLine,
   down: SavedLine,
   ruled_out: RuledOut = RuledOut {},
 }
 
-SavedRound is Json
+// Browsers already have the stars under this name.
+SavedRound is Json { stars as "clues" }
 
 pub fn Round.saved(self) -> SavedRound {
-  SavedRound { clues: @clues, across: @across.saved(), down: @down.saved(), ruled_out: @ruled_out }
+  SavedRound { stars: @stars, across: @across.saved(), down: @down.saved(), ruled_out: @ruled_out }
 }
 
 // This is none if what was saved breaks the game's rules.
@@ -25,11 +26,11 @@ pub fn Round.restore(puzzle: Puzzle, saved: SavedRound, listed: [Word]) -> Round
   down = try Line.restore(saved.down, listed)
   if across.letters.size != puzzle.pattern.length(:across) { return none }
   if down.letters.size != puzzle.pattern.length(:down) { return none }
-  if not saved.clues.has(puzzle.clue) { return none }
-  if not puzzle.answers.any(pair => has_all(pair, saved.clues)) { return none }
+  if not saved.stars.has(puzzle.revealed) { return none }
+  if not puzzle.answers.any(pair => has_all(pair, saved.stars)) { return none }
   if not puzzle.answers.all(pair => saved.ruled_out.spares(pair)) { return none }
   if not are_all_listed(saved.ruled_out, puzzle.pattern, listed) { return none }
-  Round { puzzle, clues: saved.clues, ruled_out: saved.ruled_out, across, down }
+  Round { puzzle, stars: saved.stars, ruled_out: saved.ruled_out, across, down }
 }
 
 // Each word is from its own side's list.

@@ -19,7 +19,7 @@ spec fn Round.has_word_of(self, pair: Pair) -> Bool {
 // The loom has a winning word, and every answer with such a word lacks one of the stars.
 spec fn Round.goes_against_stars(self) -> Bool {
   @has_any_winning_word()
-    and every pair in @puzzle.answers { not (@has_word_of(pair) and has_all(pair, @clues)) }
+    and every pair in @puzzle.answers { not (@has_word_of(pair) and has_all(pair, @stars)) }
 }
 
 // The answers that have the word on this side of the loom. A whole word with none can't win.
@@ -47,7 +47,7 @@ fn Round.make_way(edit self, side: Side) {
   }
 
   claim @line(from) == old @line(from)
-  claim @puzzle == old @puzzle and @clues == old @clues and identical(@ruled_out, old @ruled_out)
+  claim @puzzle == old @puzzle and @stars == old @stars and identical(@ruled_out, old @ruled_out)
 
   if @are_stars_in_the_way(side) { @take_off_stars(side) }
 }
@@ -57,7 +57,7 @@ spec fn Round.suits(self, side: Side, letters: [Letter?], searched: [Letter?], p
   every position, letter in letters {
     letter is none
       or letter == pair.word(side)[position]
-      or (letter == searched[position] and letter != @revealed(Stripe { side, position }))
+      or (letter == searched[position] and letter != @star_at(Stripe { side, position }))
   }
 }
 
@@ -67,19 +67,19 @@ fn Round.are_stars_in_the_way(self, side: Side) -> Bool {
   not answers.is_empty() and answers.all(pair => @lacks_a_star(pair, side))
 }
 
-// Whether the pair lacks a starred letter that's on this side of the loom, or in its search.
+// Whether the pair lacks a star that's on this side of the loom, or in its search.
 fn Round.lacks_a_star(self, pair: Pair, side: Side) -> Bool {
   proved require @puzzle.answers.has(pair)
   claim never panics
   claim result == any position, letter in pair.word(side) {
-    @revealed(Stripe { side, position }) is some(star)
+    @star_at(Stripe { side, position }) is some(star)
       and star != letter
       and (@line(side).letters[position] == star or @line(side).search[position] == star)
   }
 
   line = @line(side)
   for position, letter in pair.word(side) {
-    star = @revealed(Stripe { side, position }) else continue
+    star = @star_at(Stripe { side, position }) else continue
     if star != letter and (line.letters[position] == star or line.search[position] == star) {
       return true
     }
@@ -94,7 +94,7 @@ fn Round.take_off_stars(edit self, side: Side) {
   claim @line(side).letters == @line(side).search
   claim every position, letter in @line(side).letters {
     letter
-      == if searched[position] == @revealed(Stripe { side, position }) {
+      == if searched[position] == @star_at(Stripe { side, position }) {
         none
       } else {
         searched[position]
@@ -102,19 +102,19 @@ fn Round.take_off_stars(edit self, side: Side) {
   }
 
   claim @line(side.opposite()) == old @line(side.opposite())
-  claim @puzzle == old @puzzle and @clues == old @clues and identical(@ruled_out, old @ruled_out)
+  claim @puzzle == old @puzzle and @stars == old @stars and identical(@ruled_out, old @ruled_out)
 
   @line_to_change(side).put_back()
   for done, stripe in @stripes(side) {
     invariant every position, letter in @line(side).letters {
       letter
-        == if position < done and searched[position] == @revealed(Stripe { side, position }) {
+        == if position < done and searched[position] == @star_at(Stripe { side, position }) {
           none
         } else {
           searched[position]
         }
     }
 
-    if @letter(stripe) == @revealed(stripe) { @write(stripe, none) }
+    if @letter(stripe) == @star_at(stripe) { @write(stripe, none) }
   }
 }
