@@ -99,7 +99,13 @@ pub fn Round.clear(edit self, side: Side) {
   claim @puzzle == old @puzzle and @stars == old @stars and @ruled_out == old @ruled_out
 
   @line_to_change(side) = Line(@puzzle.pattern.length(side))
-  for stripe in @stripes(side) { @write(stripe, @star_at(stripe)) }
+  for done, stripe in @stripes(side) {
+    invariant every position in 0..done {
+      @line(side).letters[position] == @star_at(Stripe { side, position })
+    }
+
+    @write(stripe, @star_at(stripe))
+  }
 }
 
 pub fn Round.attempt(self) -> Pair? {
