@@ -38,7 +38,7 @@ view Page() {
     <main>
       <tabs.Panel id="rooms">
         match @room {
-          :puzzle => if game.is_ready { <PuzzleRoom/> }
+          :puzzle => if game.shows_loom { <PuzzleRoom/> }
           :free_loom => <FreeLoom/>
           :chest => <ChestRoom/>
         }

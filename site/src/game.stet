@@ -15,6 +15,8 @@ import ./swatches { Level, Swatch, all_swatches }
 import ./vocabulary
 import ./words { Pair, Side, Word }
 
+part game/keeping_up
+
 pub data Attempt { pair: Pair, verdict: Verdict }
 
 live wins = marks("wins")
@@ -22,41 +24,8 @@ pub live progress = Progress.of(old_saves.wins + all_swatches.filter(it => @wins
 
 live last_chosen = storage.slot("last_chosen", all_swatches[0])
 
-// Each swatch that's been played, as it was last left in any tab.
-live rounds = storage.records<SavedRound>("rounds", on.outside_change: catch_up())
-
 pub var swatch = sharing.linked_swatch() else @last_chosen.found else old_saves.last_opened
 pub var round = Round(@swatch.puzzle())
-
-// Until the saves have been read, a move would replace the saved round, and Skip wouldn't know
-// which swatches are solved.
-pub var is_ready = false
-
-task resume {
-  await until not @rounds.is_loading and not @wins.is_loading
-  catch_up()
-  @is_ready = true
-}
-
-// A page hears of no saves while it's in the browser's back/forward cache, and takes a moment to
-// read them when it comes out. It takes no move until then, since that would replace them.
-var may_be_behind = false
-
-task come_back {
-  loop {
-    await Window.wait_for(["pagehide"])
-    @may_be_behind = true
-    await Window.wait_for(["pageshow"])
-    on_disk = await read_saved_round(@swatch)
-    if not @rounds.is_saved or on_disk == @rounds.all.get(@swatch.key()) { catch_up() }
-  }
-}
-
-// `rounds` doesn't say when it has read again and found nothing new, so this asks for its file.
-fn read_saved_round(chosen: Swatch) -> SavedRound? {
-  :found(file) = await Storage.get_file("rounds/{chosen.key()}") else return none
-  json.try_decode<SavedRound>(try await Files.read_text(file))
-}
 
 // The last attempt that was woven for this swatch.
 pub var woven: Attempt? = none
@@ -69,19 +38,6 @@ pub live can_start_over = @round != Round(@round.puzzle) or @woven is not none
 // After every event in a page test, the verdict agrees with the answers of the swatch that's open.
 tested claim if @woven is some(attempt) {
   (attempt.verdict == :wins) == @round.puzzle.answers.has(attempt.pair)
-}
-
-// And the loom is as it was last left in any tab, so that the next move builds on that.
-tested claim if @is_ready { @round == round_as_left(@swatch, @round.puzzle) }
-
-fn round_as_left(chosen: Swatch, puzzle: Puzzle) -> Round {
-  left = @rounds.all.get(chosen.key()) else return Round(puzzle)
-  Round.restore(puzzle, left, vocabulary.listed) else Round(puzzle)
-}
-
-fn catch_up() {
-  @round = round_as_left(@swatch, @round.puzzle)
-  @may_be_behind = false
 }
 
 pub fn open(chosen: Swatch) {
@@ -97,16 +53,6 @@ pub fn open_level(level: Level) {
 }
 
 pub fn open_next() { open(@progress.after(@swatch)) }
-
-// A move that changes nothing isn't saved, so it can't undo another tab's.
-fn make_move(move: fn(edit Round)) {
-  if @may_be_behind { return }
-  var moved = @round
-  move(edit moved)
-  if moved == @round { return }
-  @rounds.set(@swatch.key(), moved.saved())
-  @round = moved
-}
 
 pub fn write(stripe: Stripe, letter: Letter?) { make_move(it => it.write(stripe, letter)) }
 
