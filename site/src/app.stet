@@ -4,7 +4,7 @@ import widgets/tooltips
 import ./chest_room { ChestRoom }
 import ./free_loom { FreeLoom }
 import ./game
-import ./help { Help }
+import ./how_to_play { HowToPlay }
 import ./kept
 import ./puzzle_room { PuzzleRoom }
 import ./sharing
@@ -33,7 +33,7 @@ view Page() {
           if tab == :chest and not kept.cloths.is_empty() { " ({kept.cloths.size})" }
         }
       </tabs.Tabs>
-      <Help/>
+      <HowToPlay/>
     </header>
     <main>
       <tabs.Panel id="rooms">

@@ -209,7 +209,7 @@ test "Carry over from a winning word takes off the stars that its partner lacks"
   expect boxes(tab, "Across") == "LA_EL"
 }
 
-test "help leaves a star that the partner has, and a hint replaces a word that can't win" {
+test "Carry over leaves a star that the partner has, and a hint replaces a word that can't win" {
   set_time_limit(120s)
   tab = open_game()
   for button in ["BRIDE", "Carry over to the word down"] { tab.click(button) }

@@ -188,7 +188,7 @@ fn with_word_of(answer: Pair, side: Side, fresh: Round, hints: Int) -> Round {
   round
 }
 
-test "on every swatch, help leads from each word of each answer to a win with that word" {
+test "on every swatch, hints and Carry over lead from any word of an answer to a win with it" {
   set_time_limit(180s)
   fresh = Round(each(all_swatches).puzzle())
   for answer in fresh.puzzle.answers {

@@ -28,7 +28,8 @@ fn misfits(letters: [Text], answer: [Text]) -> Int {
   List.filled_by(found.size, i => Int(found[i] != '_' and found[i] != right[i])).sum()
 }
 
-// The search that help starts from on one side, if it has to take that side's stars off.
+// The search that a hint or a carry starts from on one side, if it has to take that side's stars
+// off.
 fn search_without_stars(loom: Loom, side: Int, answers: [List<Text>]) -> Text? {
   stars = loom.stars[side]
   var shown = copy stars, search = copy loom.search[side]
@@ -110,14 +111,14 @@ test "on any swatch, a hint or a carry from a winning word does what the model d
   for _ in 0..30 {
     make_a_move(edit round, edit rng)
     loom = loom_of(round)
-    var helped = copy round
-    helped.take_hint()
-    expect loom_of(helped) == hinted(loom, answers)
+    var after = copy round
+    after.take_hint()
+    expect loom_of(after) == hinted(loom, answers)
     for to, side in Side.all {
       answer = answers.first_where(it => it[1 - to] == loom.letters[1 - to]) else continue
-      helped = copy round
-      helped.carry_to(side, listed)
-      expect loom_of(helped) == carried(loom, to, answer, answers)
+      after = copy round
+      after.carry_to(side, listed)
+      expect loom_of(after) == carried(loom, to, answer, answers)
     }
   }
 }

@@ -9,7 +9,7 @@ import ./round { Round }
 import ./swatch_picture { canvas_size, paint_swatch }
 import ./words { Side, read_pair }
 
-pub view Help() {
+pub view HowToPlay() {
   var is_open = false
 
   <button
@@ -21,7 +21,7 @@ pub view Help() {
     <Icon name={icons.circle_question_mark}/>
   </button>
   if @is_open {
-    <dialog.Dialog class="help" aria-label="The rules" on.close={@is_open = false}>
+    <dialog.Dialog class="how-to-play" aria-label="The rules" on.close={@is_open = false}>
       <h2 tabindex="-1" autofocus>"A plaid is two words, compared"</h2>
       <Example/>
       <p>

@@ -1,5 +1,5 @@
-.help h2 { outline: none; }
-.help ol { display: grid; gap: 0.4rem; margin-block: 0.75rem 1rem; padding-inline-start: 1.25rem; }
+.how-to-play h2 { outline: none; }
+.how-to-play ol { display: grid; gap: 0.4rem; margin-block: 0.75rem 1rem; padding-inline-start: 1.25rem; }
 
 .example {
   display: grid;

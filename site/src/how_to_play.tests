@@ -7,7 +7,7 @@ test "reading the rules leaves the loom as it was" with test_tabs {
   tab.click("BEER")
   tab.click("How to play")
   expect tab.is_visible("A plaid is two words, compared") and tab.is_visible("Rule words out.")
-  expect tab.texts(css(".help li"))
+  expect tab.texts(css(".how-to-play li"))
     .any(step => step.contains("A wrong weaving rules out its words"))
   tab.click("Got it")
   expect not tab.is_visible("A plaid is two words, compared") and boxes(tab, "Down") == "BEER"
