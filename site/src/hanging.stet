@@ -18,6 +18,9 @@ const threads_per_tassel = 4
 const weaving_ms = 1500.0
 const shuttle_round_trips = 4.0
 
+// The gauge is how many pixels wide each of the fabric's threads is.
+data Piece { fabric: Fabric, gauge: Int }
+
 pub view Hanging(pair: Pair) {
   <canvas
     key={pair.title()}
@@ -32,7 +35,7 @@ pub view Hanging(pair: Pair) {
 
 fn hang(canvas: HTMLCanvasElement, pair: Pair) {
   gauge = gauge_for(pair, width)
-  cloth = tartan(pair, width / gauge, length / gauge)
+  cloth = Piece { fabric: tartan(pair, width / gauge, length / gauge), gauge }
   if not Window.matches_media("(prefers-reduced-motion: reduce)") {
     await weave(pen_of(canvas), cloth)
   }
@@ -40,7 +43,7 @@ fn hang(canvas: HTMLCanvasElement, pair: Pair) {
   await keep_painted(canvas, pen => paint_finished(pen, cloth))
 }
 
-fn weave(pen: CanvasRenderingContext2D, cloth: Fabric) {
+fn weave(pen: CanvasRenderingContext2D, cloth: Piece) {
   picture = folded_picture(cloth)
   started = await Window.next_frame()
   var progress = 0.0
@@ -51,29 +54,28 @@ fn weave(pen: CanvasRenderingContext2D, cloth: Fabric) {
 }
 
 // This makes its own picture, since one that was made earlier may have been wiped.
-fn paint_finished(pen: CanvasRenderingContext2D, cloth: Fabric) {
+fn paint_finished(pen: CanvasRenderingContext2D, cloth: Piece) {
   paint_bare_rod(pen)
   paint_fringe(pen, cloth)
   pen.draw_image(folded_picture(cloth), left, top)
 }
 
-fn folded_picture(cloth: Fabric) -> HTMLCanvasElement {
-  picture = picture_of(cloth, width / cloth.warp.size)
+fn folded_picture(cloth: Piece) -> HTMLCanvasElement {
+  picture = picture_of(cloth.fabric, cloth.gauge)
   add_folds(pen_of(picture))
   picture
 }
 
 fn paint_unfinished(
   pen: CanvasRenderingContext2D,
-  cloth: Fabric,
+  cloth: Piece,
   picture: HTMLCanvasElement,
   progress: F64,
 ) {
   paint_bare_rod(pen)
-  gauge = width / cloth.warp.size
-  for i, color in cloth.warp {
+  for i, color in cloth.fabric.warp {
     pen.fill_style = color.css()
-    pen.fill_rect(left + i * gauge, top, gauge - 1, length + fringe_length)
+    pen.fill_rect(left + i * cloth.gauge, top, cloth.gauge - 1, length + fringe_length)
   }
 
   woven = max(1.0, F64(length) * progress)
@@ -108,15 +110,14 @@ fn paint_shuttle(pen: CanvasRenderingContext2D, x: F64, y: F64) {
 }
 
 // The loose ends of the warp are gathered into tassels, which hang a little unevenly.
-fn paint_fringe(pen: CanvasRenderingContext2D, cloth: Fabric) {
-  gauge = width / cloth.warp.size
+fn paint_fringe(pen: CanvasRenderingContext2D, cloth: Piece) {
   hem = F64(top + length)
-  pen.line_width = gauge
+  pen.line_width = cloth.gauge
   pen.line_cap = :round
-  for i, color in cloth.warp {
+  for i, color in cloth.fabric.warp {
     tassel = F64(i / threads_per_tassel)
-    knot = F64(left) + (tassel + 0.5) * F64(threads_per_tassel * gauge)
-    root = F64(left) + (F64(i) + 0.5) * F64(gauge)
+    knot = F64(left) + (tassel + 0.5) * F64(threads_per_tassel * cloth.gauge)
+    root = F64(left) + (F64(i) + 0.5) * F64(cloth.gauge)
     tip_x = knot + (knot - root) * 0.6 + 5.0 * (tassel * 2.4).sin()
     tip_y = hem + F64(fringe_length) + 6.0 * (tassel * 1.7).cos()
     pen.stroke_style = color.css()
