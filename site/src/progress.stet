@@ -1,25 +1,18 @@
 // Which swatches have been solved, and which to offer next.
 import ./swatches { Level, Swatch, all_swatches }
 
-pub data Progress { solved: List<Swatch> = [] }
+pub data Progress { solved: List<Swatch> }
 
+// A swatch may be among the wins twice, from an old save and from its own record.
 pub fn Progress.of(wins: [Swatch]) -> Progress {
   claim every swatch: Swatch { result.solved.has(swatch) == wins.has(swatch) }
 
-  var progress = Progress {}
-  for win in wins { progress.solve(win) }
-  progress
-}
-
-fn Progress.solve(edit self, swatch: Swatch) {
-  // A win is recorded just once, and no other is gained or lost.
-  claim every other: Swatch {
-    @solved.has(other) == (other == swatch or (old @solved).has(other))
+  // Each is counted just once.
+  claim every later in 0..result.solved.size {
+    every earlier in 0..later { result.solved[earlier] != result.solved[later] }
   }
 
-  claim @solved.size == old @solved.size + Int(not (old @solved).has(swatch))
-
-  if not @solved.has(swatch) { @solved.push(swatch) }
+  Progress { solved: Set.of(wins).keys() }
 }
 
 pub fn Progress.solved_in(self, level: Level) -> Int {

@@ -1,8 +1,7 @@
 fn at(level: Level, number: Int) -> Swatch { Swatch { level, number } }
 
 test "solved swatches are counted once, and skipped" {
-  var progress = Progress {}
-  for number in [1, 3, 3, 50] { progress.solve(at(:ribbon, number)) }
+  progress = Progress.of([1, 3, 3, 50].map(number => at(:ribbon, number)))
   expect (progress.solved_in(:ribbon), progress.solved_in(:scarf)) == (3, 0)
   expect progress.start_of(:ribbon) == at(:ribbon, 2)
   expect progress.after(at(:ribbon, 2)) == at(:ribbon, 4)
