@@ -49,16 +49,8 @@ test "every swatch is a different puzzle, with few answers and a letter that nar
   expect patterns.size == swatches_per_level
 }
 
-// Links and saved progress name a swatch by its number. A change to the vocabulary or to the search
-// would deal the swatches afresh, and this test is here to say so.
-test "a number always gives the same swatch" {
-  firsts =
-    Level.all.map(level => Swatch { level, number: 1 }.puzzle().answers_with_revealed()[0].title())
-  expect firsts == ["BRIDE × BEER", "SCROLL × QUILL", "PILGRIM × TAILOR", "SQUIRREL × CRUMBLE"]
-}
-
 // Each line has a swatch's name, its revealed letter and the answer that its hints spell out, which
-// also fixes its pattern. If this test fails, mend the code and leave the file alone.
+// also fixes its pattern.
 const dealt: Str = embed "swatches_dealt.txt"
 
 fn summary(swatch: Swatch) -> Text {
@@ -67,6 +59,8 @@ fn summary(swatch: Swatch) -> Text {
   "{swatch.level.name} {swatch.number}: {revealed}, {puzzle.answers_with_revealed()[0].title()}"
 }
 
+// Links and saved progress name a swatch by its number, and a change to the vocabulary or to the
+// search would deal the swatches afresh. If this fails, mend the code and leave the file alone.
 test "all 200 swatches are the ones that were first dealt" {
   set_time_limit(120s)
   lines = dealt.lines()
