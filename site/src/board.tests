@@ -1,6 +1,6 @@
 import test_tabs { BrowserTab, TestColor, css }
 import ./pixels { Canvas }
-import ./playing { boxes, open_game, tallies, type_word }
+import ./playing { both_words, boxes, open_game, tallies, type_word }
 
 with test_tabs
 
@@ -26,7 +26,7 @@ const pattern: List<Text> = ["# . . . .", ". . . . #", ". . . . #", ". # . . ."]
 test "at first the swatch shows only its solid squares and one letter" {
   set_time_limit(120s)
   tab = open_game()
-  expect (boxes(tab, "Across"), boxes(tab, "Down")) == ("_____", "___R")
+  expect both_words(tab) == "_____ ___R"
 
   // A warp thread is on top at this point, and those are pale except in a solid square.
   expect squares_where(tab, 51, 51, pixel => pixel.g < 128) == pattern
@@ -66,7 +66,7 @@ test "a pasted word fills the boxes, as far as they go" {
   set_time_limit(120s)
   tab = open_game()
   tab.paste("Across letter 2", "Heather")
-  expect (boxes(tab, "Across"), boxes(tab, "Down")) == ("_HEAT", "___R")
+  expect both_words(tab) == "_HEAT ___R"
 }
 
 test "a selected letter can be replaced by itself, or by a word that starts with it" {

@@ -15,9 +15,8 @@ test "every attempt is kept once, newest first, and a win keeps its star" {
   weave_freely(tab, "Ada", "Alan")
   weave_freely(tab, "bride", "beer")
   tab.reload()
-  tab.click("Chest (3)")
-  expect tab.texts(css(".sample b")) == ["BRIDE × BEER", "ADA × ALAN", "ACORN × DOOR"]
-  expect tab.texts(css(".sample small")) == ["★ Solved Ribbon No. 1"]
+  expect tab.is_visible("Chest (3)")
+  expect chest_of(tab) == ["BRIDE × BEER ★ Solved Ribbon No. 1", "ADA × ALAN", "ACORN × DOOR"]
 
   // The first letters cross in the middle of a sample.
   middles = [1, 2, 3].map(n => Canvas(tab, ".sample:nth-child({n}) canvas").dyes_at(224, 228, 2))
@@ -37,9 +36,8 @@ test "a cloth that's removed can be brought back" {
   set_time_limit(120s)
   tab = open_game()
   weave(tab, "BRIDE", "BEER")
-  tab.click("Chest (1)")
-  tab.click(css(".sample"))
-  tab.click("Remove")
+  expect tab.is_visible("Chest (1)")
+  remove(tab, "BRIDE × BEER")
   expect tab.has_text(css(".empty"), "Nothing here yet.")
   tab.click("Undo")
   expect tab.texts(css(".sample small")) == ["★ Solved Ribbon No. 1"]
@@ -77,8 +75,7 @@ test "only the cloth that's open is removed, and it stays removed" {
   expect tab.name_of(css("dialog .hanging")) == "The tartan of ADA × BO"
   tab.click("Remove")
   tab.reload()
-  tab.click("Chest (2)")
-  expect tab.texts(css(".sample b")) == ["BO × ADA", "ADA × ALAN"]
+  expect tab.is_visible("Chest (2)") and chest_of(tab) == ["BO × ADA", "ADA × ALAN"]
 }
 
 test "cloths from two tabs are all kept, and an unlisted pair that fits gets no star" {
@@ -90,9 +87,8 @@ test "cloths from two tabs are all kept, and an unlisted pair that fits gets no 
   weave(other, "SCROLL", "QUILL")
   one.click("Weave it")
   for tab in [one, other] {
-    tab.click("Chest (2)")
-    expect tab.texts(css(".sample b")) == ["PRIDE × PEER", "SCROLL × QUILL"]
-    expect tab.texts(css(".sample small")) == ["★ Solved Scarf No. 1"]
+    expect tab.is_visible("Chest (2)")
+    expect chest_of(tab) == ["PRIDE × PEER", "SCROLL × QUILL ★ Solved Scarf No. 1"]
   }
 }
 

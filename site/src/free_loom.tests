@@ -12,10 +12,7 @@ fn cloth_at(tab: BrowserTab, x: Int, y: Int) -> Text {
 test "the cloth is mirrored and repeats, and is solid only where the letters match" {
   set_time_limit(120s)
   tab = open_game()
-  tab.click("Free loom")
-  tab.type("Word across", "Aeo")
-  tab.type("Word down", "oa")
-  tab.click("Weave")
+  weave_freely(tab, "Aeo", "oa")
   wait(2s)
 
   // These stripes are 16 threads wide. They go A E O E A across, and O A O down.

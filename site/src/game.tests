@@ -1,6 +1,6 @@
 import random
 import test_tabs { BrowserTab, css, open_tab }
-import ./playing { both_words, open_game, type_word }
+import ./playing { both_words, chest_of, open_game, tallies, type_word }
 
 with test_tabs
 
@@ -12,12 +12,12 @@ test "an unfinished swatch comes back with its hints, its picked word and its se
   tab.reload()
   tab.type("Swatch", "No. 1")
   expect both_words(tab) == "B____ BEAR" and tab.count(css(".starred")) == 3
-  expect tab.texts(css(".tally")) == ["27 of 276", "3 of 288, 1 left"]
+  expect tallies(tab) == ["27 of 276", "3 of 288, 1 left"]
   tab.click("BEAR, ruled out")
   expect both_words(tab) == "B____ B__R"
   tab.type("Swatch", "No. 2")
   expect both_words(tab) == "Z___R ____"
-  tab.click("Chest")
+  expect tab.is_visible("Chest") and chest_of(tab).is_empty()
   expect tab.has_text(css(".empty"), "Nothing here yet.")
 }
 
@@ -32,8 +32,7 @@ test "a solved swatch comes back with no verdict, and Start over leaves its win 
   tab.reload()
   expect both_words(tab) == "_____ ___R" and tab.count(css(".starred")) == 1
   expect tab.is_disabled("Start over") and tab.texts(css(".score")) == ["1 of 50 solved"]
-  tab.click("Chest (1)")
-  expect tab.texts(css(".sample")) == ["BRIDE × BEER ★ Solved Ribbon No. 1"]
+  expect tab.is_visible("Chest (1)") and chest_of(tab) == ["BRIDE × BEER ★ Solved Ribbon No. 1"]
 }
 
 test "Start over takes away the verdict, leaves other swatches, and needs something to change" {
@@ -60,7 +59,7 @@ test "Start over takes away the verdict, leaves other swatches, and needs someth
 test "Start over fits beside the other buttons, from a phone to a desktop" {
   set_time_limit(120s)
   tab = open_game()
-  for button in ["BRIDE", "BEER", "Weave it"] { tab.click(button) }
+  playing.weave(tab, "BRIDE", "BEER")
   for width in [320, 390, 710, 1130] {
     tab.resize(width, 700)
     button = tab.bounding_box("Start over")

@@ -1,6 +1,6 @@
 import test_tabs { BrowserTab, css }
 import ./playing {
-  both_words, boxes, listed_down, open_game, stars, tallies, type_word, verdict, weave,
+  both_words, boxes, chest_of, listed_down, open_game, stars, tallies, type_word, verdict, weave,
 }
 
 with test_tabs
@@ -50,17 +50,14 @@ test "the largest swatch is described, advised on and judged to its last stripe"
   expect verdict(tab) == "A perfect match! CORRIDOR × OUTPOST weaves this swatch."
   tab.click("Share this swatch")
   expect (tab.copied() else "").ends_with("/?size=kilt&swatch=50")
-  tab.click("Chest (2)")
-  expect tab.texts(css(".sample b")) == ["CORRIDOR × OUTPOST", "CORRIDOR × OUTPOSR"]
-  expect tab.texts(css(".sample small")) == ["★ Solved Kilt No. 50"]
+  expect tab.is_visible("Chest (2)")
+  expect chest_of(tab) == ["CORRIDOR × OUTPOST ★ Solved Kilt No. 50", "CORRIDOR × OUTPOSR"]
 }
 
 test "a wrong pair is woven too, and its verdict goes when a word changes" {
   set_time_limit(120s)
   tab = open_game()
-  tab.click("BRIDE")
-  tab.click("DOOR")
-  tab.click("Weave it")
+  weave(tab, "BRIDE", "DOOR")
   expect verdict(tab)
     == "A fine cloth, but not this one. 3 squares should be solid, and 1 square should be speckled."
   tab.click("MOOR")
@@ -116,7 +113,7 @@ test "a hint puts back a wrong word and outlasts Clear, and hints stop at an ans
   tab.click("Clear across")
   expect boxes(tab, "Across") == "B____" and tab.count(css(".starred")) == 2
   for _ in 0..7 { tab.click("Hint") }
-  expect (boxes(tab, "Across"), boxes(tab, "Down")) == ("BRIDE", "BEER") and tab.is_disabled("Hint")
+  expect both_words(tab) == "BRIDE BEER" and tab.is_disabled("Hint")
 }
 
 test "a hint finishes the answer that the player is spelling, where two have the revealed letter" {
@@ -127,7 +124,7 @@ test "a hint finishes the answer that the player is spelling, where two have the
   tab.click("MITTEN")
   type_word(tab, "Down", "gian")
   tab.click("Hint")
-  expect (boxes(tab, "Across"), boxes(tab, "Down")) == ("MITTEN", "GIANT")
+  expect both_words(tab) == "MITTEN GIANT"
   expect tab.count(css(".starred")) == 2
 }
 
@@ -138,7 +135,7 @@ test "a hint finishes an answer that lacks the revealed letter, and Clear still 
   type_word(tab, "Down", "pee")
   tab.press("delete")
   tab.click("Hint")
-  expect (boxes(tab, "Across"), boxes(tab, "Down")) == ("PLUME", "PEEL")
+  expect both_words(tab) == "PLUME PEEL"
   tab.click("Clear down")
   expect boxes(tab, "Down") == "___R"
 }

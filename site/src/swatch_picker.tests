@@ -1,5 +1,5 @@
 import test_tabs { css }
-import ./playing { boxes, open_game, weave }
+import ./playing { both_words, boxes, open_game, weave }
 
 with test_tabs
 
@@ -12,7 +12,7 @@ test "a win is counted once, leads on to a fresh swatch, and outlasts a reload" 
   tab.double_click("Weave it")
   expect tab.texts(css(".score")) == ["1 of 50 solved"] and tab.value("Swatch") == "1"
   tab.click("Next swatch")
-  expect (boxes(tab, "Across"), boxes(tab, "Down")) == ("____R", "____")
+  expect both_words(tab) == "____R ____"
   expect tab.address() == "/?size=ribbon&swatch=2"
   expect tab.is_visible("Two words made this cloth. Yours will hang here.")
   expect tab.texts(css("option"))[..3] == ["No. 1 ✓", "No. 2", "No. 3"]
@@ -34,7 +34,7 @@ test "another size has its own swatches, and pressing the same size loses nothin
   set_time_limit(120s)
   tab = open_game()
   tab.click("Scarf")
-  expect (boxes(tab, "Across"), boxes(tab, "Down")) == ("______", "Q____")
+  expect both_words(tab) == "______ Q____"
   expect tab.texts(css(".revealed-letter"))
     == ["4 listed pairs make this pattern. ★ Down letter 1 is Q in 1 of them."]
   tab.click("QUILL")

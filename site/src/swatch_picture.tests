@@ -2,7 +2,7 @@
 // if it has stitches, and then ! if it has a cross.
 import test_tabs { BrowserTab, css }
 import ./pixels { Canvas, Yarn, dyed_yarns }
-import ./playing { boxes, open_game, type_word }
+import ./playing { both_words, boxes, open_game, type_word }
 
 with test_tabs
 
@@ -70,7 +70,7 @@ test "every square of every size is painted right, at first, when wrong and when
   )
 
   tab = open_game("/?size={size}&swatch=50")
-  expect "{boxes(tab, "Across")} {boxes(tab, "Down")}" == revealed
+  expect both_words(tab) == revealed
   expect_squares(tab, across, down)
 
   // These words end alike, so even the last square is wrong.

@@ -10,14 +10,14 @@ test "typed letters narrow a list, and Clear goes back to the revealed letter" {
   set_time_limit(120s)
   tab = open_game()
   ending_in_r = "BEAR BEER BOAR DEER DOOR DYER FAIR HOUR MOOR PEAR PIER STAR YEAR"
-  expect tab.texts(css("#words-down button")).join(" ") == ending_in_r
-  expect tab.texts(css(".tally")) == ["276 of 276", "13 of 288"]
+  expect listed_down(tab) == ending_in_r
+  expect tallies(tab) == ["276 of 276", "13 of 288"]
   type_word(tab, "Down", "d")
-  expect tab.texts(css("#words-down button")) == ["DEER", "DOOR", "DYER"]
+  expect listed_down(tab) == "DEER DOOR DYER"
   tab.press("x")
   expect tab.texts(css("#words-down")) == ["No listed word has those letters."]
   tab.click("Clear down")
-  expect tab.texts(css("#words-down button")).join(" ") == ending_in_r
+  expect listed_down(tab) == ending_in_r
 }
 
 test "the keyboard picks a word, and puts it back" {
