@@ -1,6 +1,6 @@
 import test_tabs { BrowserTab, TestColor, css }
 import ./pixels { Canvas }
-import ./playing { both_words, boxes, open_game, tallies, type_word }
+import ./playing { both_words, boxes, open_game, type_word }
 
 with test_tabs
 
@@ -81,32 +81,4 @@ test "a selected letter can be replaced by itself, or by a word that starts with
   tab.press_in("Across letter 1", "tab")
   tab.paste("Across letter 2", "HAWL")
   expect boxes(tab, "Across") == "SHAWL"
-}
-
-test "undo and redo change no letter or search, on any swatch, but the free loom keeps them" {
-  set_time_limit(120s)
-  keys = ["ctrl+z", "ctrl+y", "ctrl+shift+z"]
-  tab = open_game()
-  type_word(tab, "Across", "b")
-  for key in keys {
-    tab.press(key)
-    expect boxes(tab, "Across") == "B____" and tallies(tab)[0] == "27 of 276"
-  }
-
-  for button in ["Skip", "WATER"] { tab.click(button) }
-  for key in keys {
-    tab.press(key)
-    expect boxes(tab, "Across") == "WATER" and tallies(tab)[0] == "24 of 276"
-    expect tab.is_focused("WATER")
-  }
-
-  tab.reload()
-  expect boxes(tab, "Across") == "WATER" and tallies(tab)[0] == "24 of 276"
-  type_word(tab, "Down", "t")
-  tab.click("Free loom")
-  tab.type("Word across", "ACORN")
-  tab.press("ctrl+z")
-  expect tab.value("Word across") != "ACORN"
-  tab.press("ctrl+y")
-  expect tab.value("Word across") == "ACORN"
 }

@@ -1,6 +1,6 @@
-import random
-import test_tabs { BrowserTab, css, open_tab }
+import test_tabs { css }
 import ./playing { both_words, chest_of, open_game, tallies, type_word }
+import ./visits { drawn_visits, go, link_to_open_swatch, look_of_loom, play }
 
 with test_tabs
 
@@ -69,18 +69,6 @@ test "Start over fits beside the other buttons, from a phone to a desktop" {
   }
 }
 
-test "two tabs' changes to a swatch add up, and looking at it isn't a change" {
-  set_time_limit(120s)
-  (one, other, idle) = (open_game(), open_game(), open_game())
-  one.click("Hint")
-  other.click("DOOR")
-  idle.click("Clear across")
-  idle.click("Skip")
-  idle.type("Swatch", "No. 1")
-  one.reload()
-  for tab in [one, other, idle] { expect both_words(tab) == "B____ DOOR" }
-}
-
 test "playing a linked swatch doesn't count as choosing it" {
   set_time_limit(120s)
   tab = open_game()
@@ -118,87 +106,6 @@ test "a swatch whose save is damaged or breaks the rules opens fresh, and no oth
   expect both_words(tab) == "Z___R ____"
 }
 
-// There are few swatches to go to, so that the same ones come up again.
-type Place = first | second | scarf
-type Way = reload | next | choose(Place) | link(Place)
-
-type Play =
-  | write(Side, u8, Letter?)
-  | pick(Side)
-  | clear(Side)
-  | carry(Side)
-  | hint
-  | weave
-  | start_over
-
-// Every way of leaving comes up, in a random order, and each after a few random moves.
-fn drawn_visits(seed: u64) -> List<(List<Play>, Way)> {
-  var rng = random.new(seed), visits = List<(List<Play>, Way)>()
-  var ways: List<Way> = [:reload, :next, :reload, :next]
-  for place in Place.all { ways.extend([:choose(place), :link(place)]) }
-  rng.shuffle(edit ways)
-  for way in ways {
-    var moves: List<Play> = [:hint, :weave, :start_over]
-    for side in Side.all {
-      moves.push(:write(side, u8(rng.below(4)), Letter.all[rng.below(26)]))
-      moves.push(:write(side, u8(rng.below(4)), none))
-      moves.extend([:pick(side), :clear(side), :carry(side)])
-    }
-
-    rng.shuffle(edit moves)
-    moves.truncate(rng.below(6))
-    visits.push((moves, way))
-  }
-
-  visits
-}
-
-table swatch_at(place: Place) -> Swatch {
-  :first  => Swatch { level: :ribbon, number: 1 }
-  :second => Swatch { level: :ribbon, number: 2 }
-  :scarf  => Swatch { level: :scarf, number: 1 }
-}
-
-fn press_if_enabled(tab: BrowserTab, button: Str) {
-  if tab.count(button) == 1 and tab.is_enabled(button) { tab.click(button) }
-}
-
-fn play(tab: BrowserTab, move: Play) {
-  match move {
-    :write(side, at, letter) =>
-      tab.press_in("{side.title} letter {at % 4 + 1}", letter?.name else "delete")
-    :pick(side) => press_if_enabled(tab, css("#words-{side.name} button:first-child"))
-    :clear(side) => tab.click("Clear {side.name}")
-    :carry(side) => press_if_enabled(tab, "Carry over to the word {side.name}")
-    :hint => press_if_enabled(tab, "Hint")
-    :weave => press_if_enabled(tab, "Weave it")
-    :start_over => press_if_enabled(tab, "Start over")
-  }
-}
-
-fn go(tab: BrowserTab, way: Way) {
-  match way {
-    :reload => tab.reload()
-    :next => for button in ["Skip", "Next swatch"] { press_if_enabled(tab, button) }
-    :choose(place) => {
-      tab.click(swatch_at(place).level.title)
-      tab.type("Swatch", tab.texts(css("option"))[swatch_at(place).number - 1])
-    }
-    :link(place) => tab.visit("/{sharing.swatch_query(swatch_at(place))}")
-  }
-}
-
-fn link_to_open_swatch(tab: BrowserTab) -> Text {
-  size = tab.texts(css(".segmented [aria-pressed=true]"))[0].lower_ascii()
-  "/?size={size}&swatch={tab.value("Swatch")}"
-}
-
-// The letters, the number of stars, the picked words and what the searches found.
-fn look_of_loom(tab: BrowserTab) -> Text {
-  lists = tab.texts(css(".tally, .words [aria-pressed=true], .words button:last-of-type"))
-  "{both_words(tab)}, {tab.count(css(".starred"))} stars, {lists.join(", ")}"
-}
-
 test "whatever is done and however it's left, each swatch opens as it was" {
   set_time_limit(240s)
   visits = drawn_visits(each(1, 2, 3, 4))
@@ -223,51 +130,5 @@ test "whatever is done and however it's left, each swatch opens as it was" {
     tab.visit(link)
     expect look_of_loom(tab) == look
     expect tab.is_visible("Two words made this cloth. Yours will hang here.")
-  }
-}
-
-// The model of each swatch is a tab in a browser of its own, which makes all that swatch's moves.
-test "in whichever tabs a swatch is played, they all show what one tab alone would" {
-  set_time_limit(240s)
-  seed: u64 = each(5, 6)
-  var rng = random.new(seed), alone = Map<Text, BrowserTab>()
-  tabs = [open_game(), open_game(), open_game()]
-  for (moves, way) in drawn_visits(seed) {
-    for move in moves {
-      tab = tabs[rng.below(tabs.size)]
-      play(tab, move)
-      play(model_of(tab, edit alone), move)
-    }
-
-    go(tabs[rng.below(tabs.size)], way)
-    for tab in tabs {
-      expect look_of_loom(tab) == look_of_loom(model_of(tab, edit alone))
-    }
-  }
-}
-
-fn model_of(tab: BrowserTab, edit alone: Map<Text, BrowserTab>) -> BrowserTab {
-  link = link_to_open_swatch(tab)
-  if alone.get(link) is some(model) { return model }
-  model = open_tab(link, browser: link)
-  model.set_frame_rate(4)
-  alone[link] = model
-  model
-}
-
-test "whatever has been done on whichever swatch, undo and redo change nothing" {
-  set_time_limit(240s)
-  var rng = random.new(7)
-  tab = open_game()
-  for (moves, way) in drawn_visits(7) {
-    // Typing is what gives the browser something to undo.
-    type_word(tab, Side.all[rng.below(2)].title, ["b", "Ab", "oo"][rng.below(3)])
-    go(tab, way)
-    for move in moves { play(tab, move) }
-    look = look_of_loom(tab)
-    for key in ["ctrl+z", "ctrl+z", ["ctrl+y", "ctrl+shift+z"][rng.below(2)]] {
-      tab.press(key)
-      expect look_of_loom(tab) == look
-    }
   }
 }

@@ -70,3 +70,6 @@ pub fn stars(tab: BrowserTab) -> Text {
 
   starred
 }
+
+// The words that are struck through, across first.
+pub fn struck(tab: BrowserTab) -> Text { tab.texts(css(".ruled-out")).join(" ") }

@@ -1,6 +1,6 @@
 import test_tabs { BrowserTab, css }
 import ./playing {
-  both_words, chest_of, listed_down, open_game, pick, tallies, type_word, verdict, weave,
+  both_words, chest_of, listed_down, open_game, pick, struck, tallies, type_word, verdict, weave,
   weave_freely,
 }
 
@@ -11,8 +11,6 @@ const to_down = "Carry over to the word down"
 
 const door_is_a_dead_end =
   "DOOR is a dead end: no listed word across meets it at just the solid squares."
-
-fn struck(tab: BrowserTab) -> Text { tab.texts(css(".ruled-out")).join(" ") }
 
 test "picking a word that clashes rules out all that break that sentence, shown or not" {
   set_time_limit(120s)
@@ -239,23 +237,6 @@ test "woven words are ruled out on just their swatch, until Start over, which le
   expect tallies(tab) == ["276 of 276", "13 of 288"] and chest_of(tab) == ["ACORN × DOOR"]
 }
 
-test "a weaving is of what another tab has put on the loom, and adds to what it ruled out" {
-  set_time_limit(120s)
-  one = open_game()
-  for word in ["ACORN", "DOOR"] { pick(one, word) }
-  other = open_game()
-  pick(other, "BEAR")
-  one.click("Weave it")
-  other.reload()
-  expect both_words(other) == "ACORN BEAR"
-  expect struck(other) == "ACORN BEAR BOAR DYER FAIR HOUR PEAR PIER STAR YEAR"
-  pick(other, "MOOR")
-  one.click("Weave it")
-  one.reload()
-  expect both_words(one) == "ACORN MOOR"
-  expect struck(one) == "ACORN BEAR BOAR DYER FAIR HOUR MOOR PEAR PIER STAR YEAR"
-}
-
 test "a wrong weaving is judged, kept and struck through when nothing can be saved" {
   set_time_limit(120s)
   tab = open_game()
@@ -279,21 +260,6 @@ test "ruled-out words come back with their own swatch, until Start over" {
   tab.click("Start over")
   tab.reload()
   expect tallies(tab)[1] == "13 of 288" and tab.is_disabled("Start over")
-}
-
-test "the words that two tabs rule out add up" {
-  set_time_limit(120s)
-  (one, other) = (open_game(), open_game())
-  pick(one, "ABBEY")
-  pick(other, "BEAR")
-  for _ in 0..2 {
-    for tab in [one, other] {
-      expect both_words(tab) == "ABBEY BEAR"
-      expect tallies(tab) == ["276 of 276, 263 left", "13 of 288, 4 left"]
-    }
-
-    one.reload()
-  }
 }
 
 // The page wrote this, before words could be ruled out, after two hints and a pick of BEAR.
