@@ -1,15 +1,14 @@
 // Hints and Carry over, compared with a plain model that works on text.
 import random
-import ./letters { Letter }
+import ./moves { Move, make_move }
 import ./round { Round }
+import ./samples { text_of }
 import ./swatches { Swatch }
 import ./vocabulary { listed }
 import ./words { Side, spell }
 
 // Each list has the word across and then the word down, with _ where there's no letter.
 data Loom { letters: List<Text>, search: List<Text>, stars: List<Text> }
-
-fn text_of(letters: [Letter?]) -> Text { letters.map(letter => letter?.name else "_").join("") }
 
 fn loom_of(round: Round) -> Loom {
   Loom {
@@ -84,20 +83,20 @@ fn carried(loom: Loom, side: Int, answer: [Text], answers: [List<Text>]) -> Loom
 }
 
 // Moves that are drawn evenly would seldom put a word of an answer on the loom.
-fn make_a_move(edit round: Round, edit rng: random.Rng) {
+fn drawn_move(round: Round, edit rng: random.Rng) -> Move {
   side = Side.all[rng.below(2)]
-  stripes = round.stripes(side)
-  answer = copy round.puzzle.answers[rng.below(round.puzzle.answers.size)]
+  answer = u8(rng.below(round.puzzle.answers.size))
+  word = round.puzzle.answers[answer].word(side)
   found = round.line(side).candidates(listed)
-  at = rng.below(stripes.size)
+  at = u8(rng.below(word.size))
   match rng.below(8) {
-    0 => for stripe in stripes { round.write(stripe, answer.word(side)[stripe.position]) }
-    1 if found.has(answer.word(side)) => round.pick(side, answer.word(side), listed)
-    2 if not found.is_empty() => round.pick(side, found[rng.below(found.size)], listed)
-    3 => round.write(stripes[at], answer.word(side)[at])
-    4 => round.write(stripes[at], none)
-    5 => round.take_hint()
-    else => round.clear(side)
+    0 => :write_answer(side, answer)
+    1 if found.has(word) => :pick_answer(side, answer)
+    2 if not found.is_empty() => :pick(side, u16(rng.below(found.size)))
+    3 => :write(side, at, word[at])
+    4 => :write(side, at, none)
+    5 => :hint
+    else => :clear(side)
   }
 }
 
@@ -109,7 +108,7 @@ test "on any swatch, a hint or a carry from a winning word does what the model d
   var rng = random.new(seed), round = Round(swatch.puzzle())
   answers: List<List<Text>> = round.puzzle.answers.map(it => [spell(it.across), spell(it.down)])
   for _ in 0..30 {
-    make_a_move(edit round, edit rng)
+    make_move(edit round, drawn_move(round, edit rng), listed)
     loom = loom_of(round)
     var after = copy round
     after.take_hint()

@@ -2,11 +2,12 @@
 import json
 import ./advice
 import ./letters { Letter }
+import ./moves { Move, make_move, word_to_pick, write_word }
 import ./round { Round, SavedRound }
-import ./samples { sketch }
+import ./samples { sketch, text_of }
 import ./swatches { Swatch }
 import ./vocabulary { listed }
-import ./words { Side, spell }
+import ./words { Side, letters_in, spell }
 
 const spellings: List<Text> = listed.map(word => spell(word))
 
@@ -53,65 +54,38 @@ fn words_with_its_fault(fresh: Round, side: Side, word: Str) -> List<Text> {
   })
 }
 
-fn letters_on(round: Round, side: Side) -> Text {
-  round.line(side).letters.map(letter => letter?.name else "_").join("")
-}
-
-type Move =
-  | write(u8, Letter?)
-  | pick(u16)
-  | pick_again
-  | pick_answer(u8)
-  | clear
-  | carry
-  | hint
-  | weave
+// These are drawn evenly. The model never forgets a word, so none of them starts over.
+type DrawnMove = Move where it is not :write_answer(_, _) | :start_over
 
 test "on any swatch, moves rule out just what the model does, and that outlasts a save" (
   swatch: Swatch,
-  moves: List<(Side, Move)>,
+  moves: List<DrawnMove>,
 ) {
   set_time_limit(180s)
   fresh = Round(swatch.puzzle())
+  rows = sketch(fresh.puzzle.pattern)
   var round = copy fresh, model = Set<Text>()
-  for (side, move) in moves {
-    stripes = stripes_of(sketch(fresh.puzzle.pattern), side)
-    found = round.line(side).candidates(listed)
-    was = letters_on(round, side)
-    var picked = found.first_where(word => move == :pick_again and spell(word) == was)
-    match move {
-      :write(at, letter) => round.write(round.stripes(side)[at % stripes.size], letter)
-      :pick(at) => if not found.is_empty() { picked = found[at % found.size] }
-      :pick_again => {}
-      :pick_answer(at) => {
-        answer = fresh.puzzle.answers[at % fresh.puzzle.answers.size]
-        picked = found.first_where(word => word == answer.word(side))
-      }
-      :clear => round.clear(side)
-      :hint => round.take_hint()
-      :weave => {
-        (across, down) = (letters_on(round, :across), letters_on(round, :down))
-        model.extend(words_woven_in_vain(across, down, sketch(fresh.puzzle.pattern)))
-        round.rule_out_woven(listed)
-      }
-      :carry => {
-        to = if side == :across { Side.down } else { Side.across }
-        is_dead_end = spellings.has(was) and not has_partner(was, stripes)
-        before = copy round
-        round.carry_to(to, listed)
-        if is_dead_end {
-          expect before.can_carry_to(to, listed) == not model.has(was)
-          expect Side.all.all(either => round.line(either) == before.line(either))
-          model.add(was)
-        }
+  for move in moves {
+    before = copy round
+    make_move(edit round, move, listed)
+    if move == :weave {
+      (across, down) = (text_of(before.line(:across).letters), text_of(before.line(:down).letters))
+      model.extend(words_woven_in_vain(across, down, rows))
+    }
+
+    if move is :carry_to(to) {
+      from = if to == :across { Side.down } else { Side.across }
+      was = text_of(before.line(from).letters)
+      if spellings.has(was) and not has_partner(was, stripes_of(rows, from)) {
+        expect before.can_carry_to(to, listed) == not model.has(was)
+        expect Side.all.all(side => round.line(side) == before.line(side))
+        model.add(was)
       }
     }
 
-    if picked is some(word) {
-      round.pick(side, word, listed)
-      if letters_on(round, side) == spell(word) {
-        model.extend(words_with_its_fault(fresh, side, spell(word)))
-      }
+    if word_to_pick(before, move, listed) is some((side, word))
+        and text_of(round.line(side).letters) == spell(word) {
+      model.extend(words_with_its_fault(fresh, side, spell(word)))
     }
 
     // No swatch has words of one length on both sides, so the model needs only one set.
@@ -134,12 +108,8 @@ test "on any swatch, a weaving rules out just what the model does" (swatch: Swat
   for across in words_to_weave(fresh, :across, at) {
     for down in words_to_weave(fresh, :down, at) {
       var round = copy fresh
-      for (side, word) in [(Side.across, across), (Side.down, down)] {
-        for i, stripe in round.stripes(side) {
-          round.write(stripe, Letter.from_name("{Char(word[i])}"))
-        }
-      }
-
+      write_word(edit round, :across, letters_in(across))
+      write_word(edit round, :down, letters_in(down))
       round.rule_out_woven(listed)
       noted = round.ruled_out.across.keys() + round.ruled_out.down.keys()
       expect noted.map(word => spell(word))

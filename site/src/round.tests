@@ -1,6 +1,7 @@
+import ./moves { Move, make_move, write_word }
 import ./pattern { Pattern }
 import ./puzzle { placed_letters }
-import ./samples { pair, word }
+import ./samples { pair, text_of, word }
 import ./swatches { Swatch, all_swatches }
 import ./vocabulary
 import ./words { spell }
@@ -10,15 +11,13 @@ fn few_words() -> List<Word> {
 }
 
 // The pattern is SPOOL × LOOM's, and the revealed letter is the P.
-pub fn sample_round() -> Round {
+fn sample_round() -> Round {
   source = pair("spool", "loom")
   Round(Puzzle.of(Pattern.of(source), placed_letters(source), few_words()) else panic("no puzzle"))
 }
 
-pub fn on_loom(round: Round) -> Text {
-  Side.all
-    .map(side => round.line(side).letters.map(letter => letter?.name else "_").join(""))
-    .join(" ")
+fn on_loom(round: Round) -> Text {
+  Side.all.map(side => text_of(round.line(side).letters)).join(" ")
 }
 
 fn offered(round: Round, side: Side) -> List<Text> {
@@ -83,29 +82,19 @@ test "a word clashes if it repeats letters in the wrong places" {
     == expected
 }
 
-type Move = write(Side, u8, Letter?) | pick(Side, u8) | clear(Side) | carry(Side) | hint | weave
+// These are drawn evenly, and aim at nothing.
+type BlindMove = Move
+  where it is :write(_, _, _) | :pick(_, _) | :clear(_) | :carry_to(_) | :hint | :weave
 
-fn round_after(moves: [Move]) -> Round {
+fn round_after(moves: [BlindMove]) -> Round {
   var round = sample_round()
-  for move in moves {
-    match move {
-      :write(side, at, letter) =>
-        round.write(round.stripes(side)[at % round.stripes(side).size], letter)
-      :pick(side, at) => {
-        choices = round.line(side).candidates(few_words())
-        if not choices.is_empty() { round.pick(side, choices[at % choices.size], few_words()) }
-      }
-      :clear(side) => round.clear(side)
-      :carry(side) => round.carry_to(side, few_words())
-      :hint => round.take_hint()
-      :weave => round.rule_out_woven(few_words())
-    }
-  }
-
+  for move in moves { make_move(edit round, move, few_words()) }
   round
 }
 
-test "whatever the player has done, the round reads back from its saved text" (moves: List<Move>) {
+test "whatever the player has done, the round reads back from its saved text" (
+  moves: List<BlindMove>,
+) {
   round = round_after(moves)
   saved = json.decode<SavedRound>(json.encode(round.saved()))
   expect Round.restore(round.puzzle, saved, few_words()) == round
@@ -113,7 +102,9 @@ test "whatever the player has done, the round reads back from its saved text" (m
 
 const sample_answers: List<Text> = ["spool loom", "stool loom", "sheep peel"]
 
-test "Carry over never rules out an answer that the loom could have become" (moves: List<Move>) {
+test "Carry over never rules out an answer that the loom could have become" (
+  moves: List<BlindMove>,
+) {
   for done in 0..=moves.size {
     for side in Side.all {
       var round = round_after(moves[..done])
@@ -124,7 +115,7 @@ test "Carry over never rules out an answer that the loom could have become" (mov
   }
 }
 
-test "whatever the player has done, hints lead to a win" (moves: List<Move>) {
+test "whatever the player has done, hints lead to a win" (moves: List<BlindMove>) {
   var round = round_after(moves)
 
   // Hints spell out the answer with the revealed letter, until the loom could become any answer.
@@ -184,7 +175,7 @@ test "from any part of any answer, hints fill in just the blanks" (
 fn with_word_of(answer: Pair, side: Side, fresh: Round, hints: Int) -> Round {
   var round = fresh
   for _ in 0..hints { round.take_hint() }
-  for stripe in round.stripes(side) { round.write(stripe, answer.word(side)[stripe.position]) }
+  write_word(edit round, side, answer.word(side))
   round
 }
 

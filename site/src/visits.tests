@@ -2,6 +2,7 @@
 import random
 import test_tabs { BrowserTab, css }
 import ./letters { Letter }
+import ./moves { Move }
 import ./playing { both_words }
 import ./sharing
 import ./swatches { Swatch }
@@ -11,27 +12,18 @@ import ./words { Side }
 type Place = first | second | scarf
 pub type Way = reload | next | choose(Place) | link(Place)
 
-pub type Play =
-  | write(Side, u8, Letter?)
-  | pick(Side)
-  | clear(Side)
-  | carry(Side)
-  | hint
-  | weave
-  | start_over
-
 // Every way of leaving comes up, in a random order, and each after a few random moves.
-pub fn drawn_visits(seed: u64) -> List<(List<Play>, Way)> {
-  var rng = random.new(seed), visits = List<(List<Play>, Way)>()
+pub fn drawn_visits(seed: u64) -> List<(List<Move>, Way)> {
+  var rng = random.new(seed), visits = List<(List<Move>, Way)>()
   var ways: List<Way> = [:reload, :next, :reload, :next]
   for place in Place.all { ways.extend([:choose(place), :link(place)]) }
   rng.shuffle(edit ways)
   for way in ways {
-    var moves: List<Play> = [:hint, :weave, :start_over]
+    var moves: List<Move> = [:hint, :weave, :start_over]
     for side in Side.all {
       moves.push(:write(side, u8(rng.below(4)), Letter.all[rng.below(26)]))
       moves.push(:write(side, u8(rng.below(4)), none))
-      moves.extend([:pick(side), :clear(side), :carry(side)])
+      moves.extend([:pick(side, 0), :clear(side), :carry_to(side)])
     }
 
     rng.shuffle(edit moves)
@@ -52,16 +44,18 @@ fn press_if_enabled(tab: BrowserTab, button: Str) {
   if tab.count(button) == 1 and tab.is_enabled(button) { tab.click(button) }
 }
 
-pub fn play(tab: BrowserTab, move: Play) {
+// Makes one of a visit's moves on the page.
+pub fn play(tab: BrowserTab, move: Move) {
   match move {
     :write(side, at, letter) =>
-      tab.press_in("{side.title} letter {at % 4 + 1}", letter?.name else "delete")
-    :pick(side) => press_if_enabled(tab, css("#words-{side.name} button:first-child"))
+      tab.press_in("{side.title} letter {at + 1}", letter?.name else "delete")
+    :pick(side, at) => press_if_enabled(tab, css("#words-{side.name} button:nth-child({at + 1})"))
     :clear(side) => tab.click("Clear {side.name}")
-    :carry(side) => press_if_enabled(tab, "Carry over to the word {side.name}")
+    :carry_to(side) => press_if_enabled(tab, "Carry over to the word {side.name}")
     :hint => press_if_enabled(tab, "Hint")
     :weave => press_if_enabled(tab, "Weave it")
     :start_over => press_if_enabled(tab, "Start over")
+    else => panic("no visit has that move")
   }
 }
 
