@@ -1,7 +1,7 @@
-// Ruling out, compared with a plain model that works on text and shares no code with it.
+// Ruling out, compared with a plain model that works on text. The model takes the listed words and
+// the pattern's solid squares from the game, and works out the rest by itself.
 import json
 import ./advice
-import ./letters { Letter }
 import ./moves { Move, make_move, word_to_pick, write_word }
 import ./round { Round, SavedRound }
 import ./samples { sketch, text_of }
@@ -37,20 +37,34 @@ fn words_woven_in_vain(across: Str, down: Str, rows: [Text]) -> List<Text> {
   failed
 }
 
-// The model reads the sentence that the advice gives when the word is alone on the loom.
-fn words_with_its_fault(fresh: Round, side: Side, word: Str) -> List<Text> {
-  var alone = fresh
-  for stripe in fresh.stripes(:across) + fresh.stripes(:down) {
-    name = if stripe.side == side { "{Char(word[stripe.position])}" } else { "" }
-    alone.write(stripe, Letter.from_name(name))
+// The letters at two places in a word, which have to differ or else to be the same.
+data Rule { earlier: Int, later: Int, must_differ: Bool }
+
+fn Rule.is_broken_by(self, word: Str) -> Bool { (word[@earlier] == word[@later]) == @must_differ }
+
+// One letter makes the same squares wherever it is, and two letters can't both match a third. That
+// settles nothing for two stripes that have no solid square.
+fn first_rule_broken(word: Str, stripes: [Text]) -> Rule? {
+  for later, squares in stripes {
+    for earlier, others in stripes[..later] {
+      share_a_solid = any i in 0..squares.size { squares[i] == '#' and others[i] == '#' }
+      if squares == others and not share_a_solid { continue }
+      rule = Rule { earlier, later, must_differ: not share_a_solid }
+      if rule.is_broken_by(word) { return rule }
+    }
   }
 
-  said = advice.next_step(alone)
-  rule = said.strip_prefix("The solid squares say that {side.name} letters ") else return []
-  places = rule.words().list().filter_map(part => part.to_int())
-  spellings.filter(other => {
-    other.size == word.size
-      and (other[places[0] - 1] == other[places[1] - 1]) == rule.ends_with("must differ.")
+  none
+}
+
+// With the word alone on the loom, the advice gives the model's rule, or else no clash at all.
+fn expect_advice(fresh: Round, side: Side, word: Str, broken: Rule?) {
+  var alone = fresh
+  for stripe in fresh.stripes(:across) + fresh.stripes(:down) { alone.write(stripe, none) }
+  write_word(edit alone, side, letters_in(word))
+  expect advice.next_step(alone).strip_prefix("The solid squares say that ") == broken.map(rule => {
+    verb = if rule.must_differ { "differ" } else { "be the same" }
+    "{side.name} letters {rule.earlier + 1} and {rule.later + 1} must {verb}."
   })
 }
 
@@ -85,12 +99,16 @@ test "on any swatch, moves rule out just what the model does, and that outlasts 
 
     if word_to_pick(before, move, listed) is some((side, word))
         and text_of(round.line(side).letters) == spell(word) {
-      model.extend(words_with_its_fault(fresh, side, spell(word)))
+      broken = first_rule_broken(spell(word), stripes_of(rows, side))
+      expect_advice(fresh, side, spell(word), broken)
+      if broken is some(rule) {
+        model.extend(spellings.filter(it => it.size == word.size and rule.is_broken_by(it)))
+      }
     }
 
     // No swatch has words of one length on both sides, so the model needs only one set.
-    noted = round.ruled_out.across.keys() + round.ruled_out.down.keys()
-    expect noted.map(word => spell(word)).sorted() == model.keys().sorted()
+    ruled_out = round.ruled_out.across.keys() + round.ruled_out.down.keys()
+    expect ruled_out.map(word => spell(word)).sorted() == model.keys().sorted()
   }
 
   expect fresh.puzzle.answers.all(pair => {
@@ -111,8 +129,8 @@ test "on any swatch, a weaving rules out just what the model does" (swatch: Swat
       write_word(edit round, :across, letters_in(across))
       write_word(edit round, :down, letters_in(down))
       round.rule_out_woven(listed)
-      noted = round.ruled_out.across.keys() + round.ruled_out.down.keys()
-      expect noted.map(word => spell(word))
+      ruled_out = round.ruled_out.across.keys() + round.ruled_out.down.keys()
+      expect ruled_out.map(word => spell(word))
         == words_woven_in_vain(across, down, sketch(fresh.puzzle.pattern))
       expect Round.restore(fresh.puzzle, round.saved(), listed) == round
     }
