@@ -56,10 +56,14 @@ test "typing and hints rule nothing out, but pressing a typed word picks it" {
   expect tallies(tab) == ["27 of 276", "13 of 288, 4 left"]
 }
 
+// This is the example in README.md, step by step.
 test "Carry over from a dead end rules out that one word, and a win leaves it so" {
   set_time_limit(120s)
   tab = open_game()
-  for word in ["BEAR", "DOOR"] { pick(tab, word) }
+  pick(tab, "BEAR")
+  expect verdict(tab) == "The solid squares say that down letters 2 and 3 must be the same."
+  expect tab.texts(css("#words-down button:not(.ruled-out)")) == ["BEER", "DEER", "DOOR", "MOOR"]
+  pick(tab, "DOOR")
   expect struck(tab) == "BEAR BOAR DYER FAIR HOUR PEAR PIER STAR YEAR"
   tab.click(to_across)
   expect both_words(tab) == "_____ DOOR" and tab.is_disabled(to_across)
